@@ -1,0 +1,15 @@
+# Notes
+
+## Open questions about the spec
+- **Is a row exactly `distance` away "within" the distance?** It's taken to be, which is the safer reading. Two tenants always have at least `distance` empty rows between them.
+- **What does the mapping look like?** The spec doesn't say. The caller gives it in the form that real memory has: each bit of the bank is the parity of some bits of the address, and the row is the address's high bits.
+- **Is an empty row a guard if only one tenant is near it?** It's counted as one, since no other tenant can have it. The tenant beside it may still grow into it, and then it's no longer a guard.
+
+## Rules that must always hold
+1. No row with my data is within the distance of a row with anyone else's in the same bank, or shared with anyone. The bookkeeping is someone else.
+2. My block is mine alone. It overlaps no other, keeps what I wrote, and only I can free it.
+3. If my block fits in rows that I already have, it goes there.
+4. A guard row holds nothing: no block, no bookkeeping, and nothing left of a freed block.
+5. The count of guard bytes is exact, and guards that nobody needs any more are given back at once.
+6. I'm refused only if there's no safe place for my block, and a refusal changes nothing.
+7. The local check says that a placement is safe exactly when it is.
