@@ -1,0 +1,98 @@
+// The memory device, and how its addresses map to banks and rows.
+//
+// A *band* is the row with one number in every bank. Each band covers a range of consecutive
+// addresses, which it scatters among the banks. Each bit of an address's bank is the parity of the
+// address's bits under one mask.
+
+// The smallest piece of memory that a device sends to one bank, and that the allocator hands out.
+pub const cell_bytes = 64
+
+// The bookkeeping describes a band's banks with one 64-bit word, and its cells with whole words.
+const max_bank_bits = 6
+const min_band_bytes = 64 * cell_bytes
+
+// The bookkeeping numbers rows, and the cells of a band, in 32 bits.
+const max_total_rows = 1 << 30
+const max_row_bytes = 1 << 24
+
+pub type Device {
+  pub readonly banks: Int,
+  // How many rows each bank has.
+  pub readonly rows: Int,
+  pub readonly row_bytes: Int,
+  bank_masks: [u64; max_bank_bits],
+}
+
+pub data Row { bank: Int, row: Int }
+
+pub table BadDevice | problem: Str {
+  banks             | "the number of banks must be a power of two, up to 64"
+  rows              | "each bank needs a row, and all the banks can have at most 2^30"
+  row_bytes         | "a row's size must be a power of two, from 64 bytes to 16 MiB"
+  small_band        | "one row from each bank must add up to at least 4096 bytes"
+  stripe            | "a stripe's size must be a power of two, from 64 bytes to a row"
+  splits_cell       | "a bank mask can't use the lowest 6 bits of an address"
+  uneven_banks      | "the bank masks must give every bank an equal share of each band"
+}
+
+BadDevice is Shown {
+  fn text(self) -> Text { @problem }
+}
+
+// Describes a device with one mask for each bit of a bank's number, starting with the lowest.
+pub fn Device.new(rows: Int, row_bytes: Int, bank_masks: [u64]) -> Device fails BadDevice {
+  if bank_masks.size > max_bank_bits { fail :banks }
+  banks = 1 << bank_masks.size
+  if not (1 <= rows <= max_total_rows / banks) { fail :rows }
+  if not is_power_in(row_bytes, cell_bytes, max_row_bytes) { fail :row_bytes }
+  if banks * row_bytes < min_band_bytes { fail :small_band }
+  if bank_masks.any(mask => mask % cell_bytes != 0) { fail :splits_cell }
+  if not are_independent(bank_masks, u64(banks * row_bytes - 1)) { fail :uneven_banks }
+
+  var masks = [u64(0); max_bank_bits]
+  masks[..bank_masks.size].copy_from(bank_masks)
+  Device { banks, rows, row_bytes, bank_masks: masks }
+}
+
+// Describes a device that moves to another bank every stripe_bytes, and takes the banks in an order
+// that changes from one row to the next.
+pub fn Device.striped(banks: Int, rows: Int, row_bytes: Int, stripe_bytes: Int) -> Device
+    fails BadDevice {
+  if not is_power_in(banks, 1, 1 << max_bank_bits) { fail :banks }
+  if not is_power_in(row_bytes, cell_bytes, max_row_bytes) { fail :row_bytes }
+  if not is_power_in(stripe_bytes, cell_bytes, row_bytes) { fail :stripe }
+
+  lowest_mask = u64(stripe_bytes | (banks * row_bytes))
+  Device.new(rows, row_bytes, List.filled_by(banks.trailing_zeros(), bit => lowest_mask << bit))
+}
+
+pub fn Device.band_bytes(self) -> Int { @banks * @row_bytes }
+
+// The device's size in bytes.
+pub fn Device.size(self) -> Int { @rows * @band_bytes() }
+
+// Returns the row that holds the byte at an offset.
+pub fn Device.locate(self, offset: Int) -> Row {
+  require 0 <= offset < @size()
+
+  var bank = 0
+  for bit, mask in @bank_masks { bank |= ((u64(offset) & mask).count_ones() & 1) << bit }
+  Row { bank, row: offset >> @band_bytes().trailing_zeros() }
+}
+
+fn is_power_in(n: Int, low: Int, high: Int) -> Bool { low <= n <= high and n.is_power_of_two() }
+
+// If some of the masks cancel out over a band's own address bits, half of the banks get none of
+// that band, and the others get more than a row can hold.
+fn are_independent(masks: [u64], band_bits: u64) -> Bool {
+  for chosen in 1..1 << masks.size {
+    var combined: u64 = 0
+    for bit, mask in masks {
+      if ((chosen >> bit) & 1) == 1 { combined ^= mask }
+    }
+
+    if (combined & band_bits) == 0 { return false }
+  }
+
+  true
+}
