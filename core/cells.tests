@@ -1,0 +1,41 @@
+// There are 128 cells in a band, and 4 in a stripe.
+fn small_cells() -> (Cells, List<u8>) {
+  var layout = Layout.new()
+  cells = Cells.new(edit layout, Device.striped(4, 4, 2048, 256))
+  (cells, List.filled(layout.size, u8(0)))
+}
+
+test "blocks that touch keep their own ends" {
+  (cells, empty) = small_cells()
+  var memory = copy empty
+  edges = [0, 1, 63, 64, 65, 128, 300, 512]
+  blocks = List.filled_by(edges.size - 1, i => Span { start: edges[i], end: edges[i + 1] })
+  for block in blocks { cells.add_block(edit memory, block) }
+  expect List.filled_by(512, cell => cell).filter_map(cell => cells.block_at(memory, cell))
+    == blocks
+
+  for block in reverse blocks {
+    expect cells.block_at(memory, block.start) == block
+    cells.remove_block(edit memory, block)
+    expect not cells.is_blocked(memory, block.start) and cells.is_blocked(memory, block.start - 1)
+  }
+
+  expect memory == empty
+}
+
+test "a span is under different banks in each band" {
+  (cells, _) = small_cells()
+  span = Span { start: 123, end: 257 }
+  expect [0, 1, 2].map(band => cells.banks_under(span, band)) == [0b1100, 0b1111, 0b0100]
+}
+
+test "a row is emptied only when its last block goes" {
+  (cells, empty) = small_cells()
+  var memory = copy empty
+  low = Span { start: 0, end: 1 }
+  high = Span { start: 112, end: 117 }
+  cells.add_block(edit memory, low)
+  expect cells.banks_emptied(memory, high, 0) == 0b0010
+  cells.remove_block(edit memory, low)
+  expect cells.banks_emptied(memory, high, 0) == 0b0011
+}
