@@ -35,7 +35,7 @@ pub fn Stripes.cells_in(self, word: Int, banks: Banks) -> u64 {
 
   first = @first_bank(word)
   var cells: u64 = 0
-  each_bank(banks, bank => { cells |= @cells_of_lane[bank ^ first] })
+  each_bit(banks, bank => { cells |= @cells_of_lane[bank ^ first] })
   cells
 }
 
@@ -56,8 +56,9 @@ pub fn Stripes.banks_of(self, word: Int, cells: u64) -> Banks {
 
 fn Stripes.first_bank(self, word: Int) -> Int { @device.locate(word * 64 * cell_bytes).bank }
 
-pub inline fn each_bank(banks: Banks, visit: fn(Int)) {
-  var left = banks
+// Visits the position of each bit that's set.
+pub inline fn each_bit(bits: u64, visit: fn(Int)) {
+  var left = bits
   while left != 0 {
     decreases left
 
