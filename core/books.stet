@@ -8,12 +8,15 @@ import ./holdings { Holdings }
 import ./layout { Layout }
 import ./owners { Owner }
 import ./stripes { Banks, each_bit }
+import ./trees { Trees }
 
 pub type Books {
   pub readonly device: Device,
   pub readonly cells: Cells,
   pub readonly bands: Bands,
   pub readonly holdings: Holdings,
+  // One tree with a node for each band, for finding rows that are neither held nor guards.
+  pub readonly openings: Trees,
   owners_at: Int,
 }
 
@@ -24,6 +27,7 @@ pub fn Books.new(edit layout: Layout, device: Device, distance: Size, owner_coun
     cells: Cells.new(edit layout, device),
     bands: Bands.new(edit layout, device, distance),
     holdings: Holdings.new(edit layout, device, owner_count),
+    openings: Trees.new(edit layout, 1, device.rows),
     owners_at: layout.reserve(device.banks * device.rows * owners.entry_bytes),
   }
 }

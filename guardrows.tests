@@ -1,0 +1,72 @@
+const row_bytes = 1024
+const band_bytes = 4 * row_bytes
+
+// With these sizes, the bookkeeping takes most of the first 6 bands.
+fn small_allocator() -> Allocator {
+  Allocator.new(Device.striped(4, 64, row_bytes, 256), distance: 2, tenants: 8)
+}
+
+fn Allocator.guard_rows(self) -> Int { @guard_bytes() / @device.row_bytes }
+
+test "a block keeps what's written, and is wiped when it's freed" {
+  var heap = small_allocator()
+  offset = heap.allocate(0, 100)
+  edit bytes = try heap.block(0, offset)
+  expect bytes.size == 128
+  bytes.fill(7)
+  expect heap.memory[offset..offset + 128].all(byte => byte == 7)
+  heap.free(0, offset)
+  expect heap.memory[heap.bookkeeping_bytes..].all(byte => byte == 0)
+}
+
+test "a tenant's row is filled before it gets another, though its stripes are scattered" {
+  var heap = small_allocator()
+  rows = List.filled_by(16, _ => heap.device.locate(heap.allocate(0, 64)))
+  expect rows.all(row => row == rows[0])
+  expect heap.device.locate(heap.allocate(0, 64)) != rows[0]
+}
+
+test "neighbors share the guard between them, and it goes when they do" {
+  var heap = small_allocator()
+  expect heap.guard_rows() == 8
+  offsets = [0, 1, 2].map(tenant => heap.allocate(tenant, 8 * band_bytes))
+  expect heap.guard_rows() == 32
+  heap.free(1, offsets[1])
+  expect heap.guard_rows() == 32
+  heap.free(2, offsets[2])
+  expect heap.guard_rows() == 16
+  heap.free(0, offsets[0])
+  expect heap.guard_rows() == 8
+}
+
+test "only a block's tenant can reach it or free it, and only by its offset" {
+  var heap = small_allocator()
+  offset = heap.allocate(0, 200)
+  wrong = each(0, -64, offset + 1, offset + 64, offset + 256, 1 << 18, Int.max_value())
+  expect heap.block(0, wrong) is none and heap.block(1, offset) is none
+  expect heap.free(0, wrong) fails :not_a_block
+  expect heap.free(1, offset) fails :not_a_block
+  heap.free(0, offset)
+  expect heap.free(0, offset) fails :not_a_block
+}
+
+test "no tenant's number reaches the bookkeeping" {
+  var heap = small_allocator()
+  tenant = each(-2, -1, 8, (1 << 32) - 1, Int.max_value())
+  expect heap.block(tenant, 0) is none
+  expect heap.free(tenant, 0) fails :unknown_tenant
+  expect heap.allocate(tenant, 1) fails :unknown_tenant
+}
+
+test "impossible sizes are refused" {
+  var heap = small_allocator()
+  expect heap.allocate(0, each(0, -1, Int.min_value())) fails :bad_size
+  expect heap.allocate(0, each(60 * band_bytes, Int.max_value())) fails :no_room
+}
+
+test "an impossible setup is refused" {
+  device = Device.striped(4, 64, row_bytes, 256)
+  expect Allocator.new(device, each(-1, 64), 1) fails :distance
+  expect Allocator.new(device, 1, each(0, 1 << 32)) fails :tenants
+  expect Allocator.new(device, 1, max_tenants) fails :device_too_small
+}
