@@ -47,6 +47,9 @@ Refusal is Shown {
   fn text(self) -> Text { @problem }
 }
 
+// What a row is for at the moment. An open row is empty, and isn't needed as a guard.
+pub type RowUse = open | guard | bookkeeping | tenant(Int)
+
 // It owns the device's memory, so it's unique to keep that from being copied by accident.
 pub unique type Allocator {
   pub readonly device: Device,
@@ -105,6 +108,28 @@ pub fn Allocator.block(self, tenant: Int, offset: Int) -> edit [u8]? {
 
 // The bytes spent on separation, which are those of the empty rows near any row with data.
 pub fn Allocator.guard_bytes(self) -> Int { @books.bands.guard_rows(@memory) * @device.row_bytes }
+
+// The local check: whether a tenant's data at these offsets would be a safe distance from everyone
+// else's. It only reads the owners of the rows under the range and near them, so it works on any
+// placement, real or proposed. It's false for a range that's empty or isn't all in the device.
+pub fn Allocator.is_safe(self, tenant: Int, offset: Int, size: Int) -> Bool {
+  owner = @owner_for(tenant) else return false
+  if offset < 0 or size <= 0 or size > @memory.size - offset { return false }
+  span = Span { start: offset / cell_bytes, end: (offset + size).ceil_div(cell_bytes) }
+  @books.is_clear(@memory, owner, span)
+}
+
+pub fn Allocator.row_use(self, bank: Int, row: Int) -> RowUse {
+  require 0 <= bank < @device.banks, 0 <= row < @device.rows
+
+  owner = @books.owner_of(@memory, bank, row)
+  if owner >= first_tenant { return :tenant(owner - first_tenant) }
+  if owner == bookkeeper { return :bookkeeping }
+  if ((@books.bands.covered(@memory, row) >> bank) & 1) == 1 { :guard } else { :open }
+}
+
+// The whole device, to read. Only blocks can be written, so nothing can be put in a guard row.
+pub fn Allocator.device_memory(self) -> [u8] { @memory }
 
 fn Allocator.owner_for(self, tenant: Int) -> Owner? {
   if 0 <= tenant < @tenants { u32(first_tenant + tenant) } else { none }

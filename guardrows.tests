@@ -70,3 +70,32 @@ test "an impossible setup is refused" {
   expect Allocator.new(device, 1, each(0, 1 << 32)) fails :tenants
   expect Allocator.new(device, 1, max_tenants) fails :device_too_small
 }
+
+// One bank's rows, with # for the bookkeeping, a digit for a tenant and - for a guard.
+fn Allocator.picture(self, bank: Int) -> Text {
+  rows = List.filled_by(@device.rows, row => match @row_use(bank, row) {
+    :open => Text(" ")
+    :guard => "-"
+    :bookkeeping => "#"
+    :tenant(tenant) => "{tenant}"
+  })
+
+  rows.join("").trim_end()
+}
+
+test "the local check turns down rows near the bookkeeping or another tenant" {
+  var heap = small_allocator()
+  offset = heap.allocate(0, 2 * band_bytes)
+  expect heap.picture(0) == "######--00--"
+  expect heap.is_safe(0, offset, 2 * band_bytes) and not heap.is_safe(1, offset, 1)
+  expect not heap.is_safe(0, offset - 1, 2) and heap.is_safe(0, offset, 5 * band_bytes)
+  expect heap.is_safe(1, 12 * band_bytes, 1) and not heap.is_safe(1, 12 * band_bytes - 1, 1)
+}
+
+test "the local check turns down what isn't a placement" {
+  heap = small_allocator()
+  last = heap.device.size() - 1
+  expect heap.is_safe(0, last, 1) and not heap.is_safe(each(-1, 8), last, 1)
+  expect not heap.is_safe(0, last, each(0, -1, 2, Int.max_value()))
+  expect not heap.is_safe(0, each(-1, Int.min_value(), Int.max_value()), 1)
+}
