@@ -99,3 +99,41 @@ test "the local check turns down what isn't a placement" {
   expect not heap.is_safe(0, last, each(0, -1, 2, Int.max_value()))
   expect not heap.is_safe(0, each(-1, Int.min_value(), Int.max_value()), 1)
 }
+
+test "a territory grows into its own guard, which moves out" {
+  var heap = small_allocator()
+  for _ in 0..5 { _ = heap.allocate(0, band_bytes) }
+  expect heap.picture(0) == "######--00000--" and heap.guard_rows() == 16
+}
+
+test "a territory that's hemmed in above grows downward, and leaves no gaps" {
+  var heap = small_allocator()
+  first = heap.allocate(1, 20 * band_bytes)
+  var lowest = heap.allocate(0, band_bytes)
+  _ = heap.allocate(2, band_bytes)
+  heap.free(1, first)
+  size = each(1024, 2112, 4096, 6400)
+  for _ in 0..10 {
+    lowest -= size
+    expect heap.allocate(0, size) == lowest
+  }
+}
+
+test "a territory that shrinks gives back its rows and guards" {
+  var heap = small_allocator()
+  offsets = List.filled_by(7, _ => heap.allocate(0, band_bytes))
+  for offset in offsets[1..6] { heap.free(0, offset) }
+  expect heap.picture(0) == "######--0-- --0--"
+  heap.free(0, offsets[6])
+  expect heap.picture(0) == "######--0--"
+  _ = heap.allocate(1, band_bytes)
+  expect heap.picture(0) == "######--0--1--"
+}
+
+test "one tenant can have every row past the bookkeeping's guard" {
+  var heap = small_allocator()
+  size = each(64, 1024, 56 * band_bytes)
+  for _ in 0..56 * band_bytes / size { _ = heap.allocate(0, size) }
+  expect heap.allocate(0, 1) fails :no_room
+  expect heap.guard_rows() == 8
+}

@@ -1,16 +1,21 @@
-// Chooses where a block goes: in its owner's rows if it fits there, and otherwise in a new
-// territory. It also keeps the trees' limits high enough that no place is missed.
+// Chooses where a block goes: in its owner's rows if it fits there, or else in new rows as close to
+// those as it can, or else in a new territory. It also keeps the trees' limits high enough that no
+// place is missed.
+//
+// A safe place either has only open rows, or has one that's within the distance of one of the
+// owner's holdings. So if all of these searches fail, there's no safe place at all.
 
 import ./bands { BandRange }
 import ./books { Books }
 import ./cells { Span }
 import ./owners { Owner }
-import ./runs { run_end, run_start, scan_band }
+import ./runs { Scan, Shortfall, run_end, run_start, scan_band }
 import ./stripes { Banks }
 import ./trees { unknown }
 
-// The kind of limit that's about a holding's own rows.
-const own_rows = 0
+// How far a search may go from a holding. A holding has a limit for each, and all but the first are
+// only about places that need a new row.
+type Reach = own_rows | same_band | nearby
 
 // The tree of openings is the only one in its forest, and needs only one kind of limit.
 const open_tree = 0
@@ -26,23 +31,101 @@ pub fn prepare(books: Books, edit memory: [u8]) {
 
 // Returns the first cell of a safe place for a block of `size` cells.
 pub fn find_place(books: Books, edit memory: [u8], owner: Owner, size: Int) -> Int? {
-  find_in_own_rows(books, edit memory, owner, size) else { find_open(books, edit memory, size) }
+  for reach in Reach.all {
+    if find_near_holdings(books, edit memory, owner, size, reach) is some(start) { return start }
+  }
+
+  find_open(books, edit memory, size)
 }
 
-fn find_in_own_rows(books: Books, edit memory: [u8], owner: Owner, size: Int) -> Int? {
+// Tries an owner's holdings from the lowest up, so that its higher ones tend to empty.
+fn find_near_holdings(
+  books: Books,
+  edit memory: [u8],
+  owner: Owner,
+  size: Int,
+  reach: Reach,
+) -> Int? {
   holdings = books.holdings
   var from = 0
-  while holdings.trees.first_fit(memory, owner, own_rows, size, from) is some(holding) {
+  while holdings.trees.first_fit(memory, owner, Int(reach), size, from) is some(holding) {
     band = holdings.band(holding)
-    match scan_band(books, memory, band, size, at => holdings.banks_in(memory, owner, at)) {
+    scan = match reach {
+      :own_rows =>
+        scan_around(books, memory, band, 0, size, at => holdings.banks_in(memory, owner, at))
+      :same_band =>
+        scan_around(books, memory, band, 0, size, at => safe_banks(books, memory, owner, at))
+      :nearby => scan_around(
+        books,
+        memory,
+        band,
+        radius(books),
+        size,
+        at => safe_banks(books, memory, owner, at),
+      )
+    }
+
+    match scan {
       :fits_at(start) => return start
-      :too_short(found) => holdings.trees.set_limit(edit memory, holding, own_rows, found.longest)
+      :too_short(found) =>
+        holdings.trees.set_limit(edit memory, holding, Int(reach), limit_for(books, found.longest))
     }
 
     from = holding + 1
   }
 
   none
+}
+
+// Scans a holding's band, and then those up to `steps` away from it, nearest first.
+fn scan_around(
+  books: Books,
+  memory: [u8],
+  home: Int,
+  steps: Int,
+  size: Int,
+  usable: fn(Int) -> Banks,
+) -> Scan {
+  var shortfall = Shortfall { longest: 0, end: 0 }
+  for turn in 0..=2 * steps {
+    band = if turn % 2 == 1 { home - (turn + 1) / 2 } else { home + turn / 2 }
+    if not (0 <= band < books.bands.count) { continue }
+    match scan_band(books, memory, band, size, usable) {
+      :fits_at(start) => return :fits_at(settle(books, memory, home, start, size, usable))
+      :too_short(found) => if found.longest > shortfall.longest { shortfall = found }
+    }
+  }
+
+  :too_short(shortfall)
+}
+
+// A territory that grows downward has its blocks above the run, and nothing below it. The new block
+// then goes at the run's top, so as to leave no gap inside the territory.
+fn settle(
+  books: Books,
+  memory: [u8],
+  home: Int,
+  start: Int,
+  size: Int,
+  usable: fn(Int) -> Banks,
+) -> Int {
+  whole = books.cells.of_band(home)
+  if start > whole.start or books.cells.is_blocked(memory, start - 1) { return start }
+  run_end(books, memory, start + size, max(whole.end - start - size, 0), usable) - size
+}
+
+// How many bands from a holding the :nearby search goes.
+fn radius(books: Books) -> Int { max(books.bands.distance, 1) }
+
+// Returns the banks in which no other owner's row is within the distance of a band.
+fn safe_banks(books: Books, memory: [u8], owner: Owner, band: Int) -> Banks {
+  near = books.bands.near(band)
+  var banks = books.cells.stripes.all_banks
+  for other in near.first..=near.last {
+    banks &= ~books.bands.held(memory, other) | books.holdings.banks_in(memory, owner, other)
+  }
+
+  banks
 }
 
 // Finds the lowest run of open rows. That's just past someone's guard, which the two then share.
@@ -76,9 +159,16 @@ pub fn note_freed_cells(books: Books, edit memory: [u8], owner: Owner, block: Sp
   most = books.cells.count
   start = run_start(books, memory, block.start, most, at => holdings.banks_in(memory, owner, at))
   end = run_end(books, memory, block.end, most, at => holdings.banks_in(memory, owner, at))
+  is_enclosed = books.cells.is_blocked(memory, start - 1) and books.cells.is_blocked(memory, end)
   for band in books.cells.band_of(block.start)..=books.cells.band_of(block.end - 1) {
     holding = holdings.find(memory, owner, band) else panic("the block's rows are still held")
-    holdings.trees.raise_limit(edit memory, holding, own_rows, end - start)
+    holdings.trees.raise_limit(edit memory, holding, Int(Reach.own_rows), end - start)
+    if is_enclosed { continue }
+
+    // The run might go on into a row that the owner could take.
+    for reach in Reach.all[1..] {
+      holdings.trees.raise_limit(edit memory, holding, Int(reach), unknown)
+    }
   }
 }
 
@@ -94,8 +184,10 @@ pub fn note_released_rows(books: Books, edit memory: [u8], block: Span) {
   reached = reach_of_runs(books, memory, bands.widen(under, bands.distance))
   for band in reached.first..=reached.last {
     books.openings.raise_limit(edit memory, band, open_rows, unknown)
-    books.holdings.forget_limits(edit memory, band)
   }
+
+  affected = bands.widen(reached, radius(books))
+  for band in affected.first..=affected.last { books.holdings.forget_limits(edit memory, band) }
 }
 
 // Returns the bands that a remembered run can touch, if it touches the given ones. No run goes all
