@@ -1,0 +1,153 @@
+// Takes random steps on random devices, and holds each step to the plain version of the rules.
+
+import guardrows { Allocator, Device, RowUse }
+import random { Rng }
+import ./plain { Block, Plain, bookkeeper, cell }
+
+data Trial { heap: Allocator, plain: Plain, rng: Rng }
+
+fn Trial.new(seed: Int, bank_bits: Int, rows: Int, band_bytes: Int, tenants: Int) -> Trial {
+  var rng = random.new(seed)
+  row_bytes = band_bytes >> bank_bits
+  stripe = cell << rng.below((row_bytes / cell).bit_width())
+
+  // Each mask has a lowest bit of its own, so any higher bits leave the banks even.
+  masks = List.filled_by(bank_bits, bit => u64(stripe * (rng.below(1 << 12) | 1)) << bit)
+  distance = rng.below(4)
+  heap = Allocator.new(Device.new(rows, row_bytes, masks), distance, tenants)
+  var plain = Plain.new(rows, row_bytes, masks, distance)
+  plain.blocks.push(Block { tenant: bookkeeper, offset: 0, size: heap.bookkeeping_bytes })
+  Trial { heap, plain, rng }
+}
+
+fn Trial.run(edit self, steps: Int, largest: Int) {
+  for step in 0..steps {
+    // Spells of filling and of emptying take turns.
+    if @plain.blocks.size > 1 and @rng.chance(if step % 60 < 40 { 0.25 } else { 0.7 }) {
+      @free(@rng.between(1, @plain.blocks.size - 1))
+    } else {
+      size = 1 + @rng.below(max(largest >> @rng.below(9), 1))
+      @allocate(@rng.below(@heap.tenants), size)
+    }
+
+    @check_rows()
+  }
+
+  @check_bytes()
+  while @plain.blocks.size > 1 { @free(1) }
+  @check_rows()
+  @check_bytes()
+}
+
+fn Trial.allocate(edit self, tenant: Int, asked: Int) {
+  size = asked.round_up(cell)
+  holders = @plain.holders()
+  safe = @plain.places(size, row => @plain.is_safe(holders, tenant, row))
+  in_own_rows = @plain.places(size, row => holders[row] == tenant)
+  offset = @heap.allocate(tenant, asked) catch refusal {
+    expect refusal == :no_room and safe.is_empty()
+    return
+  }
+
+  expect safe.has(offset)
+  expect in_own_rows.is_empty() or in_own_rows.has(offset)
+
+  // If the territory can grow, no new one is started.
+  beside = @row_numbers_near(holders, tenant, 1)
+  near = @row_numbers_near(holders, tenant, max(@plain.distance, 1))
+  if safe.any(place => @touches(beside, place, size)) { expect @touches(near, offset, size) }
+
+  edit bytes = @heap.block(tenant, offset) else panic("the new block is missing")
+  expect bytes.size == size
+  bytes.fill(filling(offset))
+  @plain.blocks.push(Block { tenant, offset, size })
+}
+
+// For each row number, whether it's within some steps of one that a tenant holds in any bank.
+fn Trial.row_numbers_near(self, holders: [Int?], tenant: Int, steps: Int) -> List<Bool> {
+  var near = List.filled(@plain.rows, false)
+  for row, holder in holders {
+    number = row % @plain.rows
+    if holder == tenant {
+      near[max(number - steps, 0)..min(number + steps + 1, near.size)].fill(true)
+    }
+  }
+
+  near
+}
+
+fn Trial.touches(self, row_numbers: [Bool], offset: Int, size: Int) -> Bool {
+  band_bytes = @plain.row_of_cell.size * cell / @plain.rows
+  row_numbers[offset / band_bytes..(offset + size).ceil_div(band_bytes)].has(true)
+}
+
+fn Trial.free(edit self, index: Int) {
+  block = @plain.blocks.remove(index)
+  expect @heap.block(block.tenant, block.offset) is some(bytes)
+    and bytes == List.filled(block.size, filling(block.offset))
+  expect @heap.free((block.tenant + 1) % @heap.tenants, block.offset) fails :not_a_block
+  @heap.free(block.tenant, block.offset)
+}
+
+fn filling(offset: Int) -> u8 { u8(1 + offset / cell % 255) }
+
+fn Trial.check_rows(edit self) {
+  holders = @plain.holders()
+  var guards = 0
+  for row, holder in holders {
+    expected: RowUse = match holder {
+      some(tenant) => if tenant == bookkeeper { :bookkeeping } else { :tenant(tenant) }
+      none => if @plain.is_guard(holders, row) { :guard } else { :open }
+    }
+
+    expect @heap.row_use(row / @plain.rows, row % @plain.rows) == expected
+    if holder is some(tenant) { expect @plain.is_safe(holders, tenant, row) }
+    if expected == :guard { guards += 1 }
+  }
+
+  expect @heap.guard_bytes() == guards * @heap.device.row_bytes
+  for _ in 0..4 {
+    tenant = @rng.below(@heap.tenants)
+    offset = @rng.below(@heap.device.size())
+    size = 1 + @rng.below(min(@heap.device.size() - offset, 4 << @rng.below(13)))
+    expect @heap.is_safe(tenant, offset, size)
+      == @plain.rows_under(offset, size).all(row => @plain.is_safe(holders, tenant, row))
+  }
+}
+
+// Past the bookkeeping, the device has what was written to its blocks, and nothing else.
+fn Trial.check_bytes(self) {
+  var expected = List.filled(@heap.device.size(), u8(0))
+  for block in @plain.blocks {
+    expected[block.offset..block.offset + block.size].fill(filling(block.offset))
+  }
+
+  start = @heap.bookkeeping_bytes
+  is_same = @heap.device_memory()[start..] == expected[start..]
+  expect is_same
+}
+
+test "the rules hold for a few tenants in a crowded device" {
+  var trial = Trial.new(each(0..24), each(0, 2, 3), 40, 4096, 4)
+  trial.run(steps: 200, largest: 16_384)
+}
+
+test "the rules hold for many tenants with small blocks" {
+  var trial = Trial.new(each(0..12), each(2, 4), 24, 8192, 12)
+  trial.run(steps: 300, largest: 2048)
+}
+
+test "the rules hold with 64 banks" {
+  var trial = Trial.new(each(0..6), 6, 20, 32_768, 70)
+  trial.run(steps: 160, largest: 8192)
+}
+
+test "the rules hold for blocks of up to 80 bands" {
+  var trial = Trial.new(each(0..12), 1, 240, 4096, 3)
+  trial.run(steps: 160, largest: 80 * 4096)
+}
+
+test "the rules hold for any seed" (seed: u32) {
+  var trial = Trial.new(seed, 2, 20, 4096, 3)
+  trial.run(steps: 60, largest: 8192)
+}
