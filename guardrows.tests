@@ -137,3 +137,18 @@ test "one tenant can have every row past the bookkeeping's guard" {
   expect heap.allocate(0, 1) fails :no_room
   expect heap.guard_rows() == 8
 }
+
+test "a tenant who is hemmed in starts a territory with room, and grows down to the guard" {
+  var heap = small_allocator()
+  for tenant in [0, 1, 0] { _ = heap.allocate(tenant, band_bytes) }
+  expect heap.picture(0) == "######--0--1-- --0--"
+  for _ in 0..3 { _ = heap.allocate(0, band_bytes) }
+  expect heap.picture(0) == "######--0--1--0000--"
+}
+
+test "tenants who take turns spend under a tenth as much on guards as on data" {
+  var heap = Allocator.new(Device.striped(4, 4096, row_bytes, 256), distance: 2, tenants: 4)
+  size = each(256, band_bytes)
+  for turn in 0..1024 * band_bytes / size { _ = heap.allocate(turn % 4, size) }
+  expect heap.guard_bytes() * 10 < 1024 * band_bytes
+}
