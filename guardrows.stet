@@ -11,6 +11,7 @@ import ./core/books { Books }
 import ./core/cells { Span }
 import ./core/device as mapping
 import ./core/layout { Layout }
+import ./core/openings
 import ./core/owners { Owner }
 import ./core/search
 
@@ -71,7 +72,7 @@ pub fn Allocator.new(device: Device, distance: Int, tenants: Int) -> Allocator f
   if layout.size > device.size() { fail :device_too_small }
 
   var memory = List.filled(device.size(), u8(0))
-  search.prepare(books, edit memory)
+  openings.prepare(books, edit memory)
   books.add_block(edit memory, bookkeeper, Span { start: 0, end: layout.size / cell_bytes })
   Allocator { device, distance, tenants, bookkeeping_bytes: layout.size, books, memory }
 }

@@ -1,8 +1,14 @@
 // Scans for *runs*, which are consecutive free cells in usable rows. The caller says which rows are
 // usable, by a function from a band to a set of banks.
 
+import ./bands { BandRange }
 import ./books { Books }
 import ./stripes { Banks, all_cells }
+import ./trees { unknown }
+
+// A run that's longer than this many bands gets no limit, and is measured again by each search that
+// meets it. In return, releasing a row only has to reset the limits within this many bands.
+const longest_remembered = 32
 
 pub type Scan = fits_at(Int) | too_short(Shortfall)
 
@@ -85,6 +91,22 @@ pub fn run_start(books: Books, memory: [u8], end: Int, most: Int, usable: fn(Int
   }
 
   stop
+}
+
+// Returns the limit to record after a search has failed.
+pub fn limit_for(books: Books, longest_run: Int) -> Int {
+  if books.cells.band_of(longest_run) < longest_remembered { longest_run } else { unknown }
+}
+
+// Returns the bands that a remembered run can touch, if it touches the given ones. No run goes all
+// the way through a band that has a block in it.
+pub fn reach_of_runs(books: Books, memory: [u8], range: BandRange) -> BandRange {
+  most = books.bands.widen(range, longest_remembered)
+  least = books.bands.widen(range, 1)
+  var first = least.first, last = least.last
+  while first > most.first and books.bands.held(memory, first) == 0 { first -= 1 }
+  while last < most.last and books.bands.held(memory, last) == 0 { last += 1 }
+  BandRange { first, last }
 }
 
 fn free_cells(books: Books, memory: [u8], word: Int, banks: Banks) -> u64 {
