@@ -152,3 +152,24 @@ test "tenants who take turns spend under a tenth as much on guards as on data" {
   for turn in 0..1024 * band_bytes / size { _ = heap.allocate(turn % 4, size) }
   expect heap.guard_bytes() * 10 < 1024 * band_bytes
 }
+
+test "a small tenant grows along one bank, and needs no more guards to do it" {
+  var heap = small_allocator()
+  for _ in 0..8 * row_bytes / 64 { _ = heap.allocate(0, 64) }
+  expect heap.picture(0) == "######--00000000--" and heap.guard_rows() == 10
+}
+
+test "a small tenant who is hemmed in starts a column with room" {
+  var heap = Allocator.new(Device.striped(4, 64, row_bytes, row_bytes), distance: 2, tenants: 8)
+  for tenant in 0..8 { _ = heap.allocate(tenant, row_bytes) }
+  bank = heap.device.locate(heap.allocate(0, row_bytes)).bank
+  expect heap.picture(bank) == "#####--0--4-- --0--"
+  for _ in 0..3 { _ = heap.allocate(0, row_bytes) }
+  expect heap.picture(bank) == "#####--0--4--0000--"
+}
+
+test "a tenant with many small blocks leaves whole bands for wide ones" {
+  var heap = small_allocator()
+  for _ in 0..16 * band_bytes / 256 { _ = heap.allocate(0, 256) }
+  expect heap.allocate(1, 38 * band_bytes) succeeds
+}

@@ -17,6 +17,8 @@ pub type Bands {
 // The bands from first to last, including both.
 pub data BandRange { first: Int, last: Int }
 
+pub fn BandRange.size(self) -> Int { @last - @first + 1 }
+
 pub fn Bands.new(edit layout: Layout, device: Device, distance: Size) -> Bands {
   Bands {
     held_at: layout.reserve(device.rows * 8),

@@ -20,6 +20,8 @@ pub type Device {
   // How many rows each bank has.
   pub readonly rows: Int,
   pub readonly row_bytes: Int,
+  // How many consecutive bytes, from a multiple of this, are always in one row.
+  pub readonly stripe_bytes: Int,
   bank_masks: [u64; max_bank_bits],
 }
 
@@ -51,7 +53,8 @@ pub fn Device.new(rows: Int, row_bytes: Int, bank_masks: [u64]) -> Device fails 
 
   var masks = [u64(0); max_bank_bits]
   masks[..bank_masks.size].copy_from(bank_masks)
-  Device { banks, rows, row_bytes, bank_masks: masks }
+  stripe_bytes = bank_masks.map(mask => 1 << mask.trailing_zeros()).min() else row_bytes
+  Device { banks, rows, row_bytes, stripe_bytes, bank_masks: masks }
 }
 
 // Describes a device that moves to another bank every stripe_bytes, and takes the banks in an order

@@ -8,6 +8,7 @@
 import ./bands { BandRange }
 import ./books { Books }
 import ./cells { Span }
+import ./device { Device }
 import ./openings
 import ./owners { Owner }
 import ./runs { Scan, Shortfall, limit_for, reach_of_runs, run_end, run_start, scan_band }
@@ -16,45 +17,35 @@ import ./trees { unknown }
 
 // How far a search may go from a holding. A holding has a limit for each, and all but the first are
 // only about places that need a new row.
-type Reach = own_rows | same_band | nearby
+type Reach = own_rows | same_banks | same_band | nearby
 
 // Returns the first cell of a safe place for a block of `size` cells.
 pub fn find_place(books: Books, edit memory: [u8], owner: Owner, size: Int) -> Int? {
-  for reach in Reach.all {
-    if find_near_holdings(books, edit memory, owner, size, reach) is some(start) { return start }
+  if find_near(books, edit memory, owner, size, :own_rows) is some(start) { return start }
+
+  // The next row of a bank needs no more guards, so a small tenant grows up or down its own banks.
+  // A larger one fills each band first, or it would leave no bands whole for wide blocks.
+  rows = books.holdings.row_count(memory, owner)
+  if rows > 0 and is_small(books.device, rows) {
+    if find_near(books, edit memory, owner, size, :same_banks) is some(start) { return start }
+    if openings.start_column(books, edit memory, rows, size) is some(start) { return start }
   }
 
-  openings.start_territory(books, edit memory, owner, size)
+  if find_near(books, edit memory, owner, size, :same_band) is some(start) { return start }
+  if find_near(books, edit memory, owner, size, :nearby) is some(start) { return start }
+  openings.start_territory(books, edit memory, rows, size)
 }
 
+// Past two bands' worth of rows, guards across every bank no longer dwarf a tenant's data. On a
+// short device, a column has to stop sooner, before it takes a row from most of the bands.
+fn is_small(device: Device, rows: Int) -> Bool { rows < min(2 * device.banks, device.rows / 8) }
+
 // Tries an owner's holdings from the lowest up, so that its higher ones tend to empty.
-fn find_near_holdings(
-  books: Books,
-  edit memory: [u8],
-  owner: Owner,
-  size: Int,
-  reach: Reach,
-) -> Int? {
+fn find_near(books: Books, edit memory: [u8], owner: Owner, size: Int, reach: Reach) -> Int? {
   holdings = books.holdings
   var from = 0
   while holdings.trees.first_fit(memory, owner, Int(reach), size, from) is some(holding) {
-    band = holdings.band(holding)
-    scan = match reach {
-      :own_rows =>
-        scan_around(books, memory, band, 0, size, at => holdings.banks_in(memory, owner, at))
-      :same_band =>
-        scan_around(books, memory, band, 0, size, at => safe_banks(books, memory, owner, at))
-      :nearby => scan_around(
-        books,
-        memory,
-        band,
-        radius(books),
-        size,
-        at => safe_banks(books, memory, owner, at),
-      )
-    }
-
-    match scan {
+    match scan_around(books, memory, owner, holding, size, reach) {
       :fits_at(start) => return start
       :too_short(found) =>
         holdings.trees.set_limit(edit memory, holding, Int(reach), limit_for(books, found.longest))
@@ -66,26 +57,64 @@ fn find_near_holdings(
   none
 }
 
-// Scans a holding's band, and then those up to `steps` away from it, nearest first.
+// Scans a holding's band, and then those within reach of it, nearest first and lower before higher.
 fn scan_around(
   books: Books,
   memory: [u8],
-  home: Int,
-  steps: Int,
+  owner: Owner,
+  holding: Int,
   size: Int,
-  usable: fn(Int) -> Banks,
+  reach: Reach,
 ) -> Scan {
+  home = books.holdings.band(holding)
+  steps = match reach {
+    :own_rows | :same_band => 0
+    :same_banks => 1
+    :nearby => radius(books)
+  }
+
   var shortfall = Shortfall { longest: 0, end: 0 }
   for turn in 0..=2 * steps {
     band = if turn % 2 == 1 { home - (turn + 1) / 2 } else { home + turn / 2 }
     if not (0 <= band < books.bands.count) { continue }
-    match scan_band(books, memory, band, size, usable) {
-      :fits_at(start) => return :fits_at(settle(books, memory, home, start, size, usable))
+    match scan_band(
+      books,
+      memory,
+      band,
+      size,
+      at => usable(books, memory, owner, holding, reach, at),
+    ) {
+      :fits_at(start) => return :fits_at(
+        settle(
+          books,
+          memory,
+          home,
+          start,
+          size,
+          at => usable(books, memory, owner, holding, reach, at),
+        )
+      )
       :too_short(found) => if found.longest > shortfall.longest { shortfall = found }
     }
   }
 
   :too_short(shortfall)
+}
+
+// Returns the banks that a search from a holding may use in a band.
+fn usable(
+  books: Books,
+  memory: [u8],
+  owner: Owner,
+  holding: Int,
+  reach: Reach,
+  band: Int,
+) -> Banks {
+  match reach {
+    :own_rows => books.holdings.banks_in(memory, owner, band)
+    :same_banks => safe_banks(books, memory, owner, band) & books.holdings.banks(memory, holding)
+    :same_band | :nearby => safe_banks(books, memory, owner, band)
+  }
 }
 
 // A territory that grows downward has its blocks above the run, and nothing below it. The new block
@@ -96,11 +125,11 @@ fn settle(
   home: Int,
   start: Int,
   size: Int,
-  usable: fn(Int) -> Banks,
+  banks: fn(Int) -> Banks,
 ) -> Int {
   whole = books.cells.of_band(home)
   if start > whole.start or books.cells.is_blocked(memory, start - 1) { return start }
-  run_end(books, memory, start + size, max(whole.end - start - size, 0), usable) - size
+  run_end(books, memory, start + size, max(whole.end - start - size, 0), banks) - size
 }
 
 // How many bands from a holding the :nearby search goes.

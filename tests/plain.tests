@@ -46,6 +46,13 @@ pub fn Plain.is_safe(self, holders: [Int?], tenant: Int, row: Int) -> Bool {
   @around(holders, row).all(holder => holder is none or holder == tenant)
 }
 
+// Whether a row is safe for a tenant, and is one of its own or right beside one in the same bank.
+pub fn Plain.is_next_to(self, holders: [Int?], tenant: Int, row: Int) -> Bool {
+  first = row - row % @rows
+  @is_safe(holders, tenant, row)
+    and holders[max(row - 1, first)..min(row + 2, first + @rows)].has(tenant)
+}
+
 pub fn Plain.is_guard(self, holders: [Int?], row: Int) -> Bool {
   holders[row] is none and @around(holders, row).any(holder => holder is not none)
 }

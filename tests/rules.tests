@@ -55,7 +55,15 @@ fn Trial.allocate(edit self, tenant: Int, asked: Int) {
   // If the territory can grow, no new one is started.
   beside = @row_numbers_near(holders, tenant, 1)
   near = @row_numbers_near(holders, tenant, max(@plain.distance, 1))
-  if safe.any(place => @touches(beside, place, size)) { expect @touches(near, offset, size) }
+  in_next_rows = @plain.places(size, row => @plain.is_next_to(holders, tenant, row))
+  if not in_next_rows.is_empty() { expect @touches(near, offset, size) }
+
+  // It can also grow into other banks, though a small block of a small tenant's needn't.
+  is_narrow = size <= @heap.device.stripe_bytes
+    and holders.count(holder => holder == tenant) < 2 * @plain.banks
+  if not is_narrow and safe.any(place => @touches(beside, place, size)) {
+    expect @touches(near, offset, size)
+  }
 
   edit bytes = @heap.block(tenant, offset) else panic("the new block is missing")
   expect bytes.size == size
