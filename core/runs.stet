@@ -109,7 +109,7 @@ pub fn reach_of_runs(books: Books, memory: [u8], range: BandRange) -> BandRange 
   BandRange { first, last }
 }
 
-fn free_cells(books: Books, memory: [u8], word: Int, banks: Banks) -> u64 {
+inline fn free_cells(books: Books, memory: [u8], word: Int, banks: Banks) -> u64 {
   unused = ~books.cells.used(memory, word)
   if unused == 0 { 0 } else { unused & books.cells.stripes.cells_in(word, banks) }
 }
