@@ -107,6 +107,7 @@ fn open_banks(books: Books, memory: [u8], band: Int) -> Banks {
 
 // Call this when rows in some bands may have become open.
 pub fn note_opened(books: Books, edit memory: [u8], range: BandRange) {
+  // Any new column goes through one of those rows, so it's enough to find it there.
   for band in range.first..=range.last {
     books.openings.raise_limit(edit memory, band, open_column, unknown)
   }

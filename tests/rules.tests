@@ -25,6 +25,8 @@ fn Trial.run(edit self, steps: Int, largest: Int) {
     // Spells of filling and of emptying take turns.
     if @plain.blocks.size > 1 and @rng.chance(if step % 60 < 40 { 0.25 } else { 0.7 }) {
       @free(@rng.between(1, @plain.blocks.size - 1))
+    } else if @rng.chance(0.25) {
+      @try_the_largest(@rng.below(@heap.tenants))
     } else {
       size = 1 + @rng.below(max(largest >> @rng.below(9), 1))
       @allocate(@rng.below(@heap.tenants), size)
@@ -37,6 +39,23 @@ fn Trial.run(edit self, steps: Int, largest: Int) {
   while @plain.blocks.size > 1 { @free(1) }
   @check_rows()
   @check_bytes()
+}
+
+// The largest safe block usually has just one place, so a search that misses anything fails here.
+fn Trial.try_the_largest(edit self, tenant: Int) {
+  holders = @plain.holders()
+  starts = @plain.places(cell, row => @plain.is_safe(holders, tenant, row))
+  var largest = 0, run = 0
+  for index, start in starts {
+    run = if index > 0 and starts[index - 1] == start - cell { run + cell } else { cell }
+    largest = max(largest, run)
+  }
+
+  @allocate(tenant, largest + 1)
+  if largest == 0 { return }
+  @allocate(tenant, largest)
+  @check_rows()
+  if @rng.chance(0.8) { @free(@plain.blocks.size - 1) }
 }
 
 fn Trial.allocate(edit self, tenant: Int, asked: Int) {
