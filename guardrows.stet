@@ -79,6 +79,8 @@ pub fn Allocator.new(device: Device, distance: Int, tenants: Int) -> Allocator f
 
 // Returns the offset of a new block, which has at least `size` consecutive bytes.
 pub fn Allocator.allocate(edit self, tenant: Int, size: Int) -> Int fails Refusal {
+  claim never allocates
+
   owner = @owner_for(tenant) else fail :unknown_tenant
   if size <= 0 { fail :bad_size }
   if size > @memory.size { fail :no_room }
@@ -91,6 +93,8 @@ pub fn Allocator.allocate(edit self, tenant: Int, size: Int) -> Int fails Refusa
 
 // Wipes a block and frees it. Rows that it leaves empty are given up, along with their guards.
 pub fn Allocator.free(edit self, tenant: Int, offset: Int) fails Refusal {
+  claim never allocates
+
   owner = @owner_for(tenant) else fail :unknown_tenant
   block = @find_block(owner, offset) else fail :not_a_block
   @memory[offset..block.end * cell_bytes].fill(0)

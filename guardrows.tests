@@ -173,3 +173,41 @@ test "a tenant with many small blocks leaves whole bands for wide ones" {
   for _ in 0..16 * band_bytes / 256 { _ = heap.allocate(0, 256) }
   expect heap.allocate(1, 38 * band_bytes) succeeds
 }
+
+// Flips every bit that a tenant could disturb, outside the rows that its own blocks are in.
+fn Allocator.hammer(edit self, own_rows: [Row]) {
+  for offset in 0..@memory.size by cell_bytes {
+    place = @device.locate(offset)
+    if own_rows.has(place) { continue }
+    if own_rows.any(own => own.bank == place.bank and (own.row - place.row).abs() <= @distance) {
+      for edit byte in @memory[offset..offset + cell_bytes] { byte = ~byte }
+    }
+  }
+}
+
+test "a tenant who hammers all its rows harms no other block, and not the bookkeeping" {
+  var heap = small_allocator(), blocks = List<(Int, Int)>(), own_rows = List<Row>()
+  attacker = each(0..3)
+  for turn in 0..30 {
+    tenant = turn % 3
+    offset = heap.allocate(tenant, 1 + turn * turn * 3)
+    edit bytes = try heap.block(tenant, offset)
+    bytes.fill(u8(tenant + 1))
+    blocks.push((tenant, offset))
+    if tenant != attacker { continue }
+    for at in offset..offset + bytes.size by cell_bytes {
+      own_rows.push_unique(heap.device.locate(at))
+    }
+  }
+
+  before = copy heap.memory
+  heap.hammer(own_rows)
+  expect heap.memory != before
+  expect heap.memory[..heap.bookkeeping_bytes] == before[..heap.bookkeeping_bytes]
+  for (tenant, offset) in blocks {
+    expect (try heap.block(tenant, offset)).all(byte => Int(byte) == tenant + 1)
+    heap.free(tenant, offset)
+  }
+
+  expect heap.guard_rows() == 8
+}
