@@ -23,7 +23,7 @@ pub fn Bands.new(edit layout: Layout, device: Device, distance: Size) -> Bands {
   Bands {
     held_at: layout.reserve(device.rows * 8),
     covered_at: layout.reserve(device.rows * 8),
-    guard_rows_at: layout.reserve(8),
+    guard_rows_at: layout.reserve(4),
     count: device.rows,
     distance,
   }
@@ -35,7 +35,11 @@ pub fn Bands.covered(self, memory: [u8], band: Int) -> Banks {
   memory.load_le64(@covered_at + band * 8)
 }
 
-pub fn Bands.guard_rows(self, memory: [u8]) -> Int { Int(memory.load_le64(@guard_rows_at)) }
+pub fn Bands.guard_rows(self, memory: [u8]) -> Int {
+  require memory.size >= @guard_rows_at + 4
+
+  memory.load_le32(@guard_rows_at)
+}
 
 // Adds a margin to both ends of a range, as far as the device goes.
 pub fn Bands.widen(self, range: BandRange, margin: Int) -> BandRange {
@@ -59,7 +63,7 @@ pub fn Bands.set_held(self, edit memory: [u8], band: Int, banks: Banks) {
     memory.store_le64(@covered_at + other * 8, covered)
   }
 
-  memory.store_le64(@guard_rows_at, u64(guard_rows))
+  memory.store_le32(@guard_rows_at, u32(guard_rows))
 }
 
 fn Bands.held_near(self, memory: [u8], band: Int) -> Banks {

@@ -33,6 +33,8 @@ pub fn Books.new(edit layout: Layout, device: Device, distance: Size, owner_coun
 }
 
 pub fn Books.owner_of(self, memory: [u8], bank: Int, row: Int) -> Owner {
+  require memory.size >= @bank_at(@device.banks)
+
   owners.owner_of(memory[@bank_at(bank)..@bank_at(bank + 1)], row)
 }
 
@@ -43,6 +45,8 @@ pub fn Books.owner_of_cell(self, memory: [u8], cell: Int) -> Owner {
 
 // Whether every row under a span passes the local check.
 pub fn Books.is_clear(self, memory: [u8], owner: Owner, span: Span) -> Bool {
+  require memory.size >= @bank_at(@device.banks)
+
   var is_clear = true
   for band in @cells.band_of(span.start)..=@cells.band_of(span.end - 1) {
     each_bit(@cells.banks_under(span, band), bank => {

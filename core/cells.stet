@@ -13,12 +13,20 @@ pub data Span { start: Int, end: Int }
 
 pub fn Span.size(self) -> Int { @end - @start }
 
-pub type Cells { at: Int, pub readonly count: Int, band_shift: Int, pub readonly stripes: Stripes }
+pub type Cells {
+  at: Int,
+  end: Int,
+  pub readonly count: Int,
+  band_shift: Int,
+  pub readonly stripes: Stripes,
+}
 
 pub fn Cells.new(edit layout: Layout, device: Device) -> Cells {
   count = device.size() / cell_bytes
+  at = layout.reserve(count / 64 * entry_bytes)
   Cells {
-    at: layout.reserve(count / 64 * entry_bytes),
+    at,
+    end: layout.size,
     count,
     band_shift: (device.band_bytes() / cell_bytes).trailing_zeros(),
     stripes: Stripes.new(device),
@@ -41,6 +49,8 @@ fn Cells.starts(self, memory: [u8], word: Int) -> u64 {
 
 // Whether a cell is part of a block, or is past either end of the device.
 pub fn Cells.is_blocked(self, memory: [u8], cell: Int) -> Bool {
+  require memory.size >= @end
+
   not (0 <= cell < @count) or (@used(memory, cell >> 6) & bit_of(cell)) != 0
 }
 
@@ -59,6 +69,8 @@ fn Cells.flip(self, edit memory: [u8], block: Span) {
 
 // Returns the block that starts at a cell, if one does.
 pub fn Cells.block_at(self, memory: [u8], start: Int) -> Span? {
+  require memory.size >= @end
+
   if (@starts(memory, start >> 6) & bit_of(start)) == 0 { return none }
 
   var after_start = (all_cells <<% (start & 63)) <<% 1
@@ -88,6 +100,8 @@ pub fn Cells.banks_under(self, span: Span, band: Int) -> Banks {
 
 // Returns the banks in which a span that has just been freed has left a band's row empty.
 pub fn Cells.banks_emptied(self, memory: [u8], span: Span, band: Int) -> Banks {
+  require memory.size >= @end
+
   whole = @of_band(band)
   words = whole.size() >> 6
   nearest = max(span.start, whole.start) >> 6

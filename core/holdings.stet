@@ -18,6 +18,7 @@ pub type Holdings {
   row_counts_at: Int,
   bank_bits: Int,
   pub readonly trees: Trees,
+  end: Int,
 }
 
 pub fn Holdings.new(edit layout: Layout, device: Device, owners: Int) -> Holdings {
@@ -28,6 +29,7 @@ pub fn Holdings.new(edit layout: Layout, device: Device, owners: Int) -> Holding
     row_counts_at: layout.reserve(owners * 4),
     bank_bits: device.banks.trailing_zeros(),
     trees: Trees.new(edit layout, owners, slots),
+    end: layout.size,
   }
 }
 
@@ -38,6 +40,8 @@ pub fn Holdings.banks(self, memory: [u8], holding: Int) -> Banks {
 }
 
 pub fn Holdings.row_count(self, memory: [u8], owner: Owner) -> Int {
+  require memory.size >= @end
+
   memory.load_le32(@row_counts_at + Int(owner) * 4)
 }
 
@@ -56,6 +60,8 @@ pub fn Holdings.find(self, memory: [u8], owner: Owner, band: Int) -> Int? {
 
 // Returns the banks in which an owner holds a band's row.
 pub fn Holdings.banks_in(self, memory: [u8], owner: Owner, band: Int) -> Banks {
+  require memory.size >= @end
+
   if @find(memory, owner, band) is some(holding) { @banks(memory, holding) } else { 0 }
 }
 
