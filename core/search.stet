@@ -45,7 +45,7 @@ fn find_near(books: Books, edit memory: [u8], owner: Owner, size: Int, reach: Re
   holdings = books.holdings
   var from = 0
   while holdings.trees.first_fit(memory, owner, Int(reach), size, from) is some(holding) {
-    match scan_around(books, memory, owner, holding, size, reach) {
+    match scan_around(books, memory, Probe { owner, holding, reach, size }) {
       :fits_at(start) => return start
       :too_short(found) =>
         holdings.trees.set_limit(edit memory, holding, Int(reach), limit_for(books, found.longest))
@@ -57,17 +57,13 @@ fn find_near(books: Books, edit memory: [u8], owner: Owner, size: Int, reach: Re
   none
 }
 
+// A search for `size` cells from one holding.
+data Probe { owner: Owner, holding: Int, reach: Reach, size: Int }
+
 // Scans a holding's band, and then those within reach of it, nearest first and lower before higher.
-fn scan_around(
-  books: Books,
-  memory: [u8],
-  owner: Owner,
-  holding: Int,
-  size: Int,
-  reach: Reach,
-) -> Scan {
-  home = books.holdings.band(holding)
-  steps = match reach {
+fn scan_around(books: Books, memory: [u8], probe: Probe) -> Scan {
+  home = books.holdings.band(probe.holding)
+  steps = match probe.reach {
     :own_rows | :same_band => 0
     :same_banks => 1
     :nearby => radius(books)
@@ -77,23 +73,8 @@ fn scan_around(
   for turn in 0..=2 * steps {
     band = if turn % 2 == 1 { home - (turn + 1) / 2 } else { home + turn / 2 }
     if not (0 <= band < books.bands.count) { continue }
-    match scan_band(
-      books,
-      memory,
-      band,
-      size,
-      at => usable(books, memory, owner, holding, reach, at),
-    ) {
-      :fits_at(start) => return :fits_at(
-        settle(
-          books,
-          memory,
-          home,
-          start,
-          size,
-          at => usable(books, memory, owner, holding, reach, at),
-        )
-      )
+    match scan_band(books, memory, band, probe.size, at => usable(books, memory, probe, at)) {
+      :fits_at(start) => return :fits_at(settle(books, memory, probe, start))
       :too_short(found) => if found.longest > shortfall.longest { shortfall = found }
     }
   }
@@ -101,35 +82,24 @@ fn scan_around(
   :too_short(shortfall)
 }
 
-// Returns the banks that a search from a holding may use in a band.
-fn usable(
-  books: Books,
-  memory: [u8],
-  owner: Owner,
-  holding: Int,
-  reach: Reach,
-  band: Int,
-) -> Banks {
-  match reach {
-    :own_rows => books.holdings.banks_in(memory, owner, band)
-    :same_banks => safe_banks(books, memory, owner, band) & books.holdings.banks(memory, holding)
-    :same_band | :nearby => safe_banks(books, memory, owner, band)
+// Returns the banks that a probe may use in a band.
+fn usable(books: Books, memory: [u8], probe: Probe, band: Int) -> Banks {
+  match probe.reach {
+    :own_rows => books.holdings.banks_in(memory, probe.owner, band)
+    :same_banks =>
+      safe_banks(books, memory, probe.owner, band) & books.holdings.banks(memory, probe.holding)
+    :same_band | :nearby => safe_banks(books, memory, probe.owner, band)
   }
 }
 
 // A territory that grows downward has its blocks above the run, and nothing below it. The new block
 // then goes at the run's top, so as to leave no gap inside the territory.
-fn settle(
-  books: Books,
-  memory: [u8],
-  home: Int,
-  start: Int,
-  size: Int,
-  banks: fn(Int) -> Banks,
-) -> Int {
-  whole = books.cells.of_band(home)
-  if start > whole.start or books.cells.is_blocked(memory, start - 1) { return start }
-  run_end(books, memory, start + size, max(whole.end - start - size, 0), banks) - size
+fn settle(books: Books, memory: [u8], probe: Probe, start: Int) -> Int {
+  home = books.cells.of_band(books.holdings.band(probe.holding))
+  if start > home.start or books.cells.is_blocked(memory, start - 1) { return start }
+  end = start + probe.size
+  most = max(home.end - end, 0)
+  run_end(books, memory, end, most, at => usable(books, memory, probe, at)) - probe.size
 }
 
 // How many bands from a holding the :nearby search goes.
