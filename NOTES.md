@@ -11,5 +11,14 @@
 3. If my block fits in rows that I already have, it goes there.
 4. A guard row holds nothing: no block, no bookkeeping, and nothing left of a freed block.
 5. The count of guard bytes is exact, and guards that nobody needs any more are given back at once.
-6. I'm refused only if there's no safe place for my block, and a refusal changes nothing.
+6. I'm refused only if there's no safe place for my block, and a refusal changes no block, row or count.
 7. The local check says that a placement is safe exactly when it is.
+
+## Other rules
+- A tenant's rows aren't kept apart from each other, so a tenant can disturb its own data.
+- The rows at either end of a bank need no guard on their outer side.
+- A distance of 0 leaves no guards, but tenants still never share a row.
+- The bookkeeping is at offset 0, never changes size, and its guards count in `guard_bytes`.
+- A size of 0 or less is refused with `:bad_size`, and an unknown tenant with `:unknown_tenant`. For those, `is_safe` is false.
+- `is_safe` is only about distance. It doesn't say whether the range is free.
+- Room that a territory leaves to grow into isn't reserved, and isn't counted as guards.
