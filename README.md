@@ -65,7 +65,7 @@ Guards cost most when there are many tenants with few rows each. On an 8 GiB dev
 ## What's proved, and what's tested
 **Proved,** about one bank's table of row owners (core/owners.stet):
 - The local check passes a row exactly when no other owner has a row within the distance.
-- Giving a row to an owner, or releasing it, changes no other row's owner, and keeps different owners at least `distance` rows apart.
+- Giving a row to an owner, or releasing it, changes no other row's owner, and keeps at least `distance` rows between different owners.
 
 It's also proved that `allocate` and `free` take no memory from the host's heap.
 
