@@ -73,3 +73,15 @@ pub fn Plain.places(self, size: Int, is_allowed: fn(Int) -> Bool) -> List<Int> {
 
   places
 }
+
+// Returns the size of the largest block that has such a place.
+pub fn Plain.largest_place(self, is_allowed: fn(Int) -> Bool) -> Int {
+  starts = @places(cell, is_allowed)
+  var largest = 0, run = 0
+  for index, start in starts {
+    run = if index > 0 and starts[index - 1] == start - cell { run + cell } else { cell }
+    largest = max(largest, run)
+  }
+
+  largest
+}

@@ -6,7 +6,8 @@ import ./plain { Block, Plain, bookkeeper, cell }
 
 data Trial { heap: Allocator, plain: Plain, rng: Rng }
 
-fn Trial.new(seed: Int, bank_bits: Int, rows: Int, band_bytes: Int, tenants: Int) -> Trial {
+// A device like a real one, with a short distance.
+fn Trial.typical(seed: Int, bank_bits: Int, rows: Int, band_bytes: Int, tenants: Int) -> Trial {
   var rng = random.new(seed)
   row_bytes = band_bytes >> bank_bits
   stripe = cell << rng.below((row_bytes / cell).bit_width())
@@ -14,6 +15,49 @@ fn Trial.new(seed: Int, bank_bits: Int, rows: Int, band_bytes: Int, tenants: Int
   // Each mask has a lowest bit of its own, so any higher bits leave the banks even.
   masks = List.filled_by(bank_bits, bit => u64(stripe * (rng.below(1 << 12) | 1)) << bit)
   distance = rng.below(4)
+  Trial.new(rng, rows, row_bytes, masks, distance, tenants)
+}
+
+// A device with any masks that Device.new takes.
+fn Trial.unusual(seed: Int, bank_bits: Int, rows: Int, distance: Int) -> Trial {
+  var rng = random.new(seed)
+
+  // The bookkeeping takes about 70 bytes for each row, so a device with rows of 64 is refused.
+  band_bytes = max(4096, 128 << bank_bits) << rng.below(2)
+  masks = any_masks(edit rng, bank_bits, band_bytes)
+  tenants = rng.between(2, 5)
+  Trial.new(rng, rows, band_bytes >> bank_bits, masks, distance, tenants)
+}
+
+// Starts with a different bit of the band for each mask, in any order. Adding one mask to another
+// leaves the banks even, and so does any bit above the band's, and that reaches every valid set.
+fn any_masks(edit rng: Rng, count: Int, band_bytes: Int) -> List<u64> {
+  var bits = List.filled_by((band_bytes / cell).trailing_zeros(), bit => u64(cell) << bit)
+  rng.shuffle(edit bits)
+  var masks = copy bits[..count]
+  for edit mask in masks {
+    if rng.chance(0.5) { mask |= rng.next() & ~u64(band_bytes - 1) }
+    for spare in bits[count..] {
+      if rng.chance(0.15) { mask |= spare }
+    }
+  }
+
+  for _ in 0..rng.below(count * count + 1) {
+    (to, from) = (rng.below(count), rng.below(count))
+    if to != from { masks[to] ^= masks[from] }
+  }
+
+  masks
+}
+
+fn Trial.new(
+  take rng: Rng,
+  rows: Int,
+  row_bytes: Int,
+  masks: [u64],
+  distance: Int,
+  tenants: Int,
+) -> Trial {
   heap = Allocator.new(Device.new(rows, row_bytes, masks), distance, tenants)
   var plain = Plain.new(rows, row_bytes, masks, distance)
   plain.blocks.push(Block { tenant: bookkeeper, offset: 0, size: heap.bookkeeping_bytes })
@@ -27,6 +71,8 @@ fn Trial.run(edit self, steps: Int, largest: Int) {
       @free(@rng.between(1, @plain.blocks.size - 1))
     } else if @rng.chance(0.25) {
       @try_the_largest(@rng.below(@heap.tenants))
+    } else if @rng.chance(0.2) {
+      @try_the_largest_in_own_rows(@rng.below(@heap.tenants))
     } else {
       size = 1 + @rng.below(max(largest >> @rng.below(9), 1))
       @allocate(@rng.below(@heap.tenants), size)
@@ -44,18 +90,22 @@ fn Trial.run(edit self, steps: Int, largest: Int) {
 // The largest safe block usually has just one place, so a search that misses anything fails here.
 fn Trial.try_the_largest(edit self, tenant: Int) {
   holders = @plain.holders()
-  starts = @plain.places(cell, row => @plain.is_safe(holders, tenant, row))
-  var largest = 0, run = 0
-  for index, start in starts {
-    run = if index > 0 and starts[index - 1] == start - cell { run + cell } else { cell }
-    largest = max(largest, run)
-  }
-
+  largest = @plain.largest_place(row => @plain.is_safe(holders, tenant, row))
   @allocate(tenant, largest + 1)
   if largest == 0 { return }
   @allocate(tenant, largest)
   @check_rows()
   if @rng.chance(0.8) { @free(@plain.blocks.size - 1) }
+}
+
+// Tries the largest block that has to stay in a tenant's rows, or the smallest that can't.
+fn Trial.try_the_largest_in_own_rows(edit self, tenant: Int) {
+  holders = @plain.holders()
+  largest = @plain.largest_place(row => holders[row] == tenant)
+  if largest == 0 { return }
+  count = @plain.blocks.size
+  @allocate(tenant, largest + @rng.below(2))
+  if @plain.blocks.size > count and @rng.chance(0.5) { @free(count) }
 }
 
 fn Trial.allocate(edit self, tenant: Int, asked: Int) {
@@ -155,26 +205,54 @@ fn Trial.check_bytes(self) {
 }
 
 test "the rules hold for a few tenants in a crowded device" {
-  var trial = Trial.new(each(0..24), each(0, 2, 3), 40, 4096, 4)
+  var trial = Trial.typical(each(0..24), each(0, 2, 3), 40, 4096, 4)
   trial.run(steps: 200, largest: 16_384)
 }
 
 test "the rules hold for many tenants with small blocks" {
-  var trial = Trial.new(each(0..12), each(2, 4), 24, 8192, 12)
+  var trial = Trial.typical(each(0..12), each(2, 4), 24, 8192, 12)
   trial.run(steps: 300, largest: 2048)
 }
 
 test "the rules hold with 64 banks" {
-  var trial = Trial.new(each(0..6), 6, 20, 32_768, 70)
+  var trial = Trial.typical(each(0..6), 6, 20, 32_768, 70)
   trial.run(steps: 160, largest: 8192)
 }
 
 test "the rules hold for blocks of up to 80 bands" {
-  var trial = Trial.new(each(0..12), 1, 240, 4096, 3)
+  var trial = Trial.typical(each(0..12), 1, 240, 4096, 3)
   trial.run(steps: 160, largest: 80 * 4096)
 }
 
 test "the rules hold for any seed" (seed: u32) {
-  var trial = Trial.new(seed, 2, 20, 4096, 3)
+  var trial = Trial.typical(seed, 2, 20, 4096, 3)
   trial.run(steps: 60, largest: 8192)
+}
+
+test "the rules hold for any masks" {
+  var trial = Trial.unusual(each(0..8), each(0..=6), 30, 1)
+  trial.run(steps: 120, largest: 8192)
+}
+
+test "the rules hold for long distances" {
+  distance = each(4, 5, 9, 31, 32, 33, 50)
+  var trial = Trial.unusual(each(0..4), each(1, 2), 20 + 5 * distance, distance)
+  trial.run(steps: 100, largest: 4096 * distance)
+}
+
+test "the rules hold for every distance that a short device allows" {
+  var trial = Trial.unusual(each(0..3), each(0, 2, 4), 14, each(0..14))
+  trial.run(steps: 40, largest: 4096)
+}
+
+type BankBits = Int where 0 <= it <= 6
+type Distance = Int where 0 <= it <= 8
+
+test "the rules hold for any seed, masks and distance" (
+  seed: u32,
+  bank_bits: BankBits,
+  distance: Distance,
+) {
+  var trial = Trial.unusual(seed, bank_bits, 12 + 4 * distance, distance)
+  trial.run(steps: 40, largest: 8192)
 }
