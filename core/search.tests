@@ -5,8 +5,8 @@
 import random
 import ./layout { Layout }
 
-fn without_limits(books: Books, memory: [u8]) -> List<u8> {
-  var fresh = copy memory
+fn without_limits(books: Books, take memory: List<u8>) -> List<u8> {
+  var fresh = memory
   for band in 0..books.bands.count {
     books.openings.forget_limits(edit fresh, band)
     books.holdings.forget_limits(edit fresh, band)
@@ -23,7 +23,7 @@ fn nearest_reach(books: Books, edit memory: [u8], owner: Owner, size: Int) -> Re
   none
 }
 
-fn expect_same_searches(books: Books, edit memory: [u8], owner: Owner, size: Int, rows: Int) {
+fn expect_same_searches(books: Books, edit memory: List<u8>, owner: Owner, size: Int, rows: Int) {
   var fresh = without_limits(books, memory)
   expect nearest_reach(books, edit memory, owner, size)
     == nearest_reach(books, edit fresh, owner, size)
@@ -35,13 +35,96 @@ fn expect_same_searches(books: Books, edit memory: [u8], owner: Owner, size: Int
     == (openings.start_column(books, edit fresh, rows, 1) is none)
 }
 
-test "remembered limits never hide a place" {
-  var rng = random.new(each(0..48)), layout = Layout.new()
-  bands = each(24, 160)
-  device = Device.striped(4, bands, 1024, 64 << rng.below(5))
-  books = Books.new(edit layout, device, rng.below(4), 4)
-  var memory = List.filled(layout.size, u8(0)), blocks = List<(Owner, Span)>()
+// A limit that's only a little too low hides just the largest place, so this looks for that one.
+fn expect_largest_is_found(books: Books, edit memory: List<u8>, owner: Owner, reach: Reach) {
+  var fresh = without_limits(books, memory), largest = 0
+  for bit in reverse 0..books.cells.count.bit_width() {
+    size = largest + (1 << bit)
+    if find_near(books, edit fresh, owner, size, reach) is not none { largest = size }
+  }
+
+  if largest == 0 { return }
+  expect nearest_reach(books, edit memory, owner, largest)
+    == nearest_reach(books, edit fresh, owner, largest)
+}
+
+fn empty_books(device: Device, distance: Size) -> (Books, List<u8>) {
+  var layout = Layout.new()
+  books = Books.new(edit layout, device, distance, 4)
+  var memory = List.filled(layout.size, u8(0))
   openings.prepare(books, edit memory)
+  (books, memory)
+}
+
+// The row of a bank, in a device that has 16 cells in a row and in a stripe, and 4 banks.
+fn whole_row(bank: Int, row: Int) -> Span {
+  start = row * 64 + (bank ^ (row % 4)) * 16
+  Span { start, end: start + 16 }
+}
+
+// A tenant at one end of the device has a run that ends at a leaver's guard, and may start behind a
+// bystander's. The gaps are the shortest ones, and those around the longest that's remembered.
+test "a release is noticed by a holding at any distance from it" {
+  distance = each(0..4)
+  is_upward = each(true, false)
+  leaver_bank = each(0..4)
+  (books, empty) = empty_books(Device.striped(4, 48, 1024, 1024), distance)
+  rows = List.filled_by(48, row => if is_upward { row } else { 47 - row })
+  for gap in 1..44 {
+    if 2 * distance + 3 < gap < 31 { continue }
+    for aside in 0..=distance {
+      for bystander_bank in 1..4 {
+        var memory = copy empty
+        books.add_block(edit memory, 1, whole_row(0, rows[0]))
+        books.add_block(edit memory, 2, whole_row(bystander_bank, rows[aside]))
+        leaver = whole_row(leaver_bank, rows[gap])
+        if not books.is_clear(memory, 3, leaver) { continue }
+        books.add_block(edit memory, 3, leaver)
+        expect find_place(books, edit memory, 1, 1 << 20) is none
+
+        expect books.remove_block(edit memory, 3, leaver)
+        note_released_rows(books, edit memory, leaver)
+        expect_largest_is_found(books, edit memory, 1, :nearby)
+      }
+    }
+  }
+}
+
+// The tenant's first row is at the end of the device, and its bank is blocked just past the guard.
+test "a holding that gains a row is searched again, in that row and along its bank" {
+  (books, empty) = empty_books(Device.striped(4, 48, 1024, 1024), 1)
+  var memory = copy empty
+  books.add_block(edit memory, 1, whole_row(0, 0))
+  books.add_block(edit memory, 2, whole_row(0, 2))
+  for reach in [Reach.own_rows, Reach.same_banks] {
+    expect find_near(books, edit memory, 1, 1, reach) is none
+  }
+
+  gained = whole_row(2, 0)
+  books.add_block(edit memory, 1, Span { start: gained.start, end: gained.start + 1 })
+  expect find_place(books, edit memory, 1, 15) == gained.start + 1
+  expect find_near(books, edit memory, 1, 16, :same_banks) == whole_row(2, 1).start
+}
+
+// A row that its owner could take was safe already, so the two widest searches can't really find
+// more. Their limits are set too low here, to show that they're forgotten all the same.
+test "every kind of search tries a holding again when its rows change" {
+  (books, empty) = empty_books(Device.striped(4, 48, 1024, 1024), 1)
+  var memory = copy empty
+  books.add_block(edit memory, 1, whole_row(0, 0))
+  reach = each(Reach.all)
+  books.holdings.trees.set_limit(edit memory, 0, Int(reach), 0)
+  expect find_near(books, edit memory, 1, 1, reach) is none
+
+  books.add_block(edit memory, 1, Span { start: 16, end: 17 })
+  expect find_near(books, edit memory, 1, 1, reach) is not none
+}
+
+test "remembered limits never hide a place" {
+  var rng = random.new(each(0..48))
+  bands = each(24, 160)
+  (books, empty) = empty_books(Device.striped(4, bands, 1024, 64 << rng.below(5)), rng.below(4))
+  var memory = copy empty, blocks = List<(Owner, Span)>()
   for _ in 0..200 {
     if not blocks.is_empty() and rng.chance(0.45) {
       (owner, block) = blocks.swap_remove(rng.below(blocks.size))
@@ -58,6 +141,8 @@ test "remembered limits never hide a place" {
       books.add_block(edit memory, owner, block)
       blocks.push((owner, block))
     }
+
+    expect_largest_is_found(books, edit memory, u32(rng.between(1, 3)), Reach.all[rng.below(4)])
 
     // The last size fits nowhere, which brings every limit down as far as it goes.
     for size in [rng.between(1, 64), rng.between(1, 400), rng.between(1, bands * 64), 1 << 20] {
