@@ -4,6 +4,8 @@
 // addresses, which it scatters among the banks. Each bit of an address's bank is the parity of the
 // address's bits under one mask.
 
+part proofs/device
+
 // The smallest piece of memory that a device sends to one bank, and that the allocator hands out.
 pub const cell_bytes = 64
 
@@ -24,6 +26,13 @@ pub type Device {
   pub readonly stripe_bytes: Int,
   bank_masks: [u64; max_bank_bits],
 }
+  claim 1 <= @banks <= 1 << max_bank_bits and @banks.is_power_of_two()
+  claim 1 <= @rows <= max_total_rows and @rows * @banks <= max_total_rows
+  claim cell_bytes <= @row_bytes <= max_row_bytes and @row_bytes.is_power_of_two()
+  claim @banks * @row_bytes >= min_band_bytes
+  claim every bit, mask in @bank_masks {
+    mask % cell_bytes == 0 and (mask == 0 or 1 << bit < @banks)
+  }
 
 pub data Row { bank: Int, row: Int }
 
@@ -72,15 +81,97 @@ pub fn Device.striped(banks: Int, rows: Int, row_bytes: Int, stripe_bytes: Int) 
 pub fn Device.band_bytes(self) -> Int { @banks * @row_bytes }
 
 // The device's size in bytes.
-pub fn Device.size(self) -> Int { @rows * @band_bytes() }
+pub fn Device.size(self) -> Int {
+  claim result == @cell_count() * cell_bytes
+
+  @rows * @band_bytes()
+}
 
 // Returns the row that holds the byte at an offset.
 pub fn Device.locate(self, offset: Int) -> Row {
   require 0 <= offset < @size()
+  claim result.bank == @bank_of(offset) and result.row == @row_of(offset)
 
   var bank = 0
-  for bit, mask in @bank_masks { bank |= ((u64(offset) & mask).count_ones() & 1) << bit }
+  for bit, mask in @bank_masks {
+    invariant bank == @low_bank_bits(u64(offset), bit)
+
+    prove ((u64(offset) & mask).count_ones() & 1) == parity(u64(offset) & mask)
+    bank |= ((u64(offset) & mask).count_ones() & 1) << bit
+  }
+
+  proof band_is_a_power(self)
   Row { bank, row: offset >> @band_bytes().trailing_zeros() }
+}
+
+// The mapping, as claims see it.
+pub spec fn Device.bank_of(self, offset: Int) -> u8 {
+  opaque
+
+  claim result < @banks
+
+  proof only_real_banks(self, u64.wrap(offset), max_bank_bits)
+
+  @low_bank_bits(u64.wrap(offset), max_bank_bits)
+}
+
+pub spec fn Device.row_of(self, offset: Int) -> Int { offset / (@banks * @row_bytes) }
+
+pub spec fn Device.bank_of_cell(self, cell: Int) -> u8 { @bank_of(cell * cell_bytes) }
+
+pub spec fn Device.band_cells(self) -> Int {
+  opaque
+
+  claim 64 <= result <= 1 << 24 and result % 64 == 0
+
+  proof band_is_a_power(self)
+
+  @banks * @row_bytes / cell_bytes
+}
+
+// The band that a cell is in, which is the number of its row.
+pub spec fn Device.band_of(self, cell: Int) -> Int {
+  opaque
+
+  cell.floor_div(@band_cells())
+}
+
+// The first cell of a band.
+pub spec fn Device.band_start(self, band: Int) -> Int {
+  opaque
+
+  claim result % 64 == 0
+
+  prove band * @band_cells() == band * (@band_cells() / 64) * 64
+
+  band * @band_cells()
+}
+
+pub spec fn Device.cell_count(self) -> Int {
+  claim 64 <= result <= 1 << 48 and result * cell_bytes == @rows * (@banks * @row_bytes)
+
+  proof band_is_a_power(self)
+  proof unfold @band_start(@rows)
+  proof unfold @band_cells()
+
+  @band_start(@rows)
+}
+
+// The lowest few bits of an offset's bank.
+spec fn Device.low_bank_bits(self, offset: u64, bits: Int) -> u8 {
+  require 0 <= bits <= max_bank_bits
+  claim result < 1 << bits
+
+  if bits == 0 { return 0 }
+  @low_bank_bits(offset, bits - 1) | (parity(offset & @bank_masks[bits - 1]) <<% (bits - 1))
+}
+
+spec fn parity(bits: u64) -> u8 {
+  opaque
+
+  claim result <= 1 and (bits != 0 or result == 0)
+
+  u8(bits.count_ones() % 2)
 }
 
 fn is_power_in(n: Int, low: Int, high: Int) -> Bool { low <= n <= high and n.is_power_of_two() }
