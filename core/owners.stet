@@ -44,7 +44,9 @@ pub fn release(edit bank: [u8], row: Size) {
   bank.store_le32(row * entry_bytes, nobody)
 }
 
-spec fn are_near(a: Int, b: Int, distance: Int) -> Bool { a - b <= distance and b - a <= distance }
+pub spec fn are_near(a: Int, b: Int, distance: Int) -> Bool {
+  a - b <= distance and b - a <= distance
+}
 
 spec fn may_be_near(owner: Owner, other: Owner) -> Bool { other == nobody or other == owner }
 
