@@ -7,7 +7,9 @@
 // Each tree is a treap that's ordered by node number. A node also keeps the highest limits in its
 // subtree, so a search passes over all the nodes that are too small in logarithmic time.
 
-import ./layout { Layout }
+part proofs/trees
+
+import ./layout { Layout, only_changed, table_in, u32_at }
 
 pub const kinds = 4
 
@@ -23,24 +25,142 @@ const right = 1
 const parent = 2
 const limits = 3
 const highest = limits + kinds
+const fields = highest + kinds
 const node_bytes = 48
 const no_link = 0
 
-pub type Trees { roots_at: Int, nodes_at: Int }
+pub type Trees {
+  pub readonly at: Size,
+  nodes_at: Size,
+  pub readonly end: Size,
+  pub readonly count: Size,
+  pub readonly nodes: Size,
+}
+  claim @at + @count * 4 <= @nodes_at and @nodes_at + (@nodes + 1) * node_bytes <= @end
 
-pub fn Trees.new(edit layout: Layout, trees: Int, nodes: Int) -> Trees {
-  Trees { roots_at: layout.reserve(trees * 4), nodes_at: layout.reserve((nodes + 1) * node_bytes) }
+// The trees, as claims see them. proofs/trees.stet says what a valid forest is.
+pub spec data Forest { trees: Int, nodes: Int, root_bytes: [u8], field_bytes: [u8] }
+
+pub spec fn Trees.forest(self, memory: [u8]) -> Forest {
+  opaque
+
+  claim result.trees == @count and result.nodes == @nodes
+
+  Forest {
+    trees: @count,
+    nodes: @nodes,
+    root_bytes: table_in(memory, @at, @at + @count * 4),
+    field_bytes: table_in(memory, @nodes_at, @nodes_at + (@nodes + 1) * node_bytes),
+  }
+}
+
+// Whether going down a tree from its root leads to a node.
+pub spec fn Forest.has(self, tree: Int, node: Int) -> Bool {
+  opaque
+
+  0 <= tree < @trees and @leads_to(@root(tree), 0, @nodes + 1, node + 1)
+}
+
+pub spec fn Forest.is_member(self, node: Int) -> Bool {
+  any tree in 0..@trees { @has(tree, node) }
+}
+
+pub spec fn Forest.limit(self, node: Int, kind: Int) -> Int {
+  opaque
+
+  claim 0 <= result <= unknown
+
+  if 0 <= node < @nodes and 0 <= kind < kinds { @get(node + 1, limits + kind) } else { 0 }
+}
+
+pub spec fn Forest.is_valid(self) -> Bool {
+  opaque
+
+  @is_ordered() and @is_summed()
+}
+
+pub spec fn have_same_members(before: Forest, after: Forest) -> Bool {
+  every tree: Int {
+    every node: Int { after.has(tree, node) == before.has(tree, node) }
+  }
+}
+
+// One node's limit for one kind of search has been set, and the forest is otherwise as it was.
+pub spec fn is_limit_set(before: Forest, after: Forest, node: Int, kind: Int, cells: Int) -> Bool {
+  after.is_valid() and have_same_members(before, after) and every other: Int {
+    every other_kind: Int {
+      after.limit(other, other_kind)
+        == if other == node and other_kind == kind {
+          cells
+        } else {
+          before.limit(other, other_kind)
+        }
+    }
+  }
+}
+
+// One node has joined or left one tree.
+pub spec fn is_toggled(before: Forest, after: Forest, tree: Int, node: Int) -> Bool {
+  every any_tree: Int {
+    every any_node: Int {
+      after.has(any_tree, any_node)
+        == (before.has(any_tree, any_node) != (any_tree == tree and any_node == node))
+    }
+  }
+}
+
+pub spec fn are_limits_set(before: Forest, after: Forest, node: Int, cells: Int) -> Bool {
+  every other: Int {
+    every kind in 0..kinds {
+      after.limit(other, kind) == if other == node { cells } else { before.limit(other, kind) }
+    }
+  }
+}
+
+pub fn Trees.new(edit layout: Layout, trees: Size, nodes: Size) -> Trees {
+  claim result.at == old layout.size and result.end == layout.size
+  claim result.count == trees and result.nodes == nodes
+
+  Trees {
+    at: layout.reserve(trees * 4),
+    nodes_at: layout.reserve((nodes + 1) * node_bytes),
+    end: layout.size,
+    count: trees,
+    nodes,
+  }
 }
 
 // Returns the lowest node, from `from` on, whose limit is at least `cells`.
 pub fn Trees.first_fit(self, memory: [u8], tree: Int, kind: Kind, cells: Int, from: Int) -> Int? {
+  spec forest = @forest(memory)
+
   require cells > 0
+  proved require @end <= memory.size and forest.is_valid() and 0 <= tree < @count and from >= 0
+  claim if result is some(node) {
+    from <= node and forest.has(tree, node) and forest.limit(node, kind) >= min(cells, unknown)
+  }
+
+  claim every node in from..(result else @nodes) {
+    not forest.has(tree, node) or forest.limit(node, kind) < min(cells, unknown)
+  }
 
   needed = min(cells, unknown)
+  spec goal = Goal { tree, kind, needed, from }
+  proof is_linked_if_ordered(forest)
+  proof search_starts(forest, goal)
   var at = @root(memory, tree), fallback = no_link
   loop {
+    invariant forest.is_on_course(goal, at, fallback)
+      and 0 <= at <= @nodes
+      and 0 <= fallback <= @nodes
+
     // The fallback is the last node passed on its left that has a fit in itself or on its right.
     while @get(memory, at, highest + kind) >= needed {
+      invariant forest.is_on_course(goal, at, fallback)
+        and 0 <= at <= @nodes
+        and 0 <= fallback <= @nodes
+
+      proof search_goes_down(forest, goal, at, fallback)
       higher = @get(memory, at, right)
       if at <= from {
         at = higher
@@ -54,6 +174,7 @@ pub fn Trees.first_fit(self, memory: [u8], tree: Int, kind: Kind, cells: Int, fr
       at = @get(memory, at, left)
     }
 
+    proof search_goes_back(forest, goal, at, fallback)
     if fallback == no_link { return none }
     if @get(memory, fallback, limits + kind) >= needed { return fallback - 1 }
     at = @get(memory, fallback, right)
@@ -62,37 +183,100 @@ pub fn Trees.first_fit(self, memory: [u8], tree: Int, kind: Kind, cells: Int, fr
 }
 
 pub fn Trees.raise_limit(self, edit memory: [u8], node: Int, kind: Kind, cells: Int) {
+  spec before = @forest(old memory)
+
+  proved require @end <= memory.size and before.is_valid() and before.is_member(node)
+  claim only_changed(old memory, memory, @at, @end)
+  claim is_limit_set(before, @forest(memory), node, kind, max(before.limit(node, kind), cells))
+
+  proof is_linked_if_ordered(before)
   var at = node + 1
   if @get(memory, at, limits + kind) >= cells { return }
   @set(edit memory, at, limits + kind, cells)
+  spec raised = @forest(memory)
   while at != no_link and @get(memory, at, highest + kind) < cells {
+    invariant only_changed(old memory, memory, @at, @end) and 0 <= at <= @nodes
+    invariant differ_in_highest(raised, @forest(memory))
+      and @forest(memory).is_summed_except(at, kind)
+    invariant at == no_link
+      or @forest(memory).sum(at, kind) == max(@forest(memory).get(at, highest + kind), cells)
+
     @set(edit memory, at, highest + kind, cells)
     at = @get(memory, at, parent)
   }
+
+  proof limit_was_set(before, @forest(memory), node, kind, cells)
 }
 
 pub fn Trees.set_limit(self, edit memory: [u8], node: Int, kind: Kind, cells: Int) {
+  spec before = @forest(old memory)
+
+  proved require @end <= memory.size and before.is_valid() and before.is_member(node)
+  claim only_changed(old memory, memory, @at, @end)
+  claim is_limit_set(before, @forest(memory), node, kind, cells)
+
+  proof is_linked_if_ordered(before)
   var at = node + 1
   @set(edit memory, at, limits + kind, cells)
-  while at != no_link and @update_highest(edit memory, at, kind) { at = @get(memory, at, parent) }
+  spec changed = @forest(memory)
+  while at != no_link {
+    invariant only_changed(old memory, memory, @at, @end) and 0 <= at <= @nodes
+    invariant differ_in_highest(changed, @forest(memory))
+      and @forest(memory).is_summed_except(at, kind)
+
+    at = if @update_highest(edit memory, at, kind) { @get(memory, at, parent) } else { no_link }
+  }
+
+  proof limit_was_set(before, @forest(memory), node, kind, cells)
 }
 
 // Makes every kind of search try a node again.
 pub fn Trees.forget_limits(self, edit memory: [u8], node: Int) {
-  for kind in 0..kinds { @raise_limit(edit memory, node, kind, unknown) }
+  spec before = @forest(old memory)
+
+  proved require @end <= memory.size and before.is_valid() and before.is_member(node)
+  claim only_changed(old memory, memory, @at, @end) and @forest(memory).is_valid()
+  claim have_same_members(before, @forest(memory))
+    and are_limits_set(before, @forest(memory), node, unknown)
+
+  for kind in 0..kinds {
+    invariant only_changed(old memory, memory, @at, @end)
+    invariant are_first_limits_set(before, @forest(memory), node, kind, unknown)
+
+    @raise_limit(edit memory, node, kind, unknown)
+  }
 }
 
 // Adds a node whose limits are unknown.
 pub fn Trees.insert(self, edit memory: [u8], tree: Int, node: Int) {
+  spec before = @forest(old memory)
+
+  proved require @end <= memory.size and before.is_valid() and not before.is_member(node)
+  proved require 0 <= tree < @count and 0 <= node < @nodes
+  claim only_changed(old memory, memory, @at, @end) and @forest(memory).is_valid()
+  claim is_toggled(before, @forest(memory), tree, node)
+    and are_limits_set(before, @forest(memory), node, unknown)
+
   link = node + 1
+  proof is_linked_if_ordered(before)
   var above = no_link, at = @root(memory, tree)
+  proof descent_starts(before, tree, link)
   while at != no_link {
+    invariant before.is_descending(tree, link, above, at)
+
+    proof descent_goes_on(before, tree, link, above, at)
     above = at
     at = @get(memory, at, side_for(link, at))
   }
 
   @attach(edit memory, tree, above, side_for(link, above), link)
+  spec attached = @forest(memory)
+  proof leaf_was_added(before, attached, tree, link, above)
   while above != no_link and priority(link) > priority(above) {
+    invariant only_changed(old memory, memory, @at, @end)
+      and is_rearranged(attached, @forest(memory))
+    invariant above == @forest(memory).get(link, parent)
+
     @rotate_up(edit memory, tree, link)
     above = @get(memory, link, parent)
   }
@@ -101,22 +285,53 @@ pub fn Trees.insert(self, edit memory: [u8], tree: Int, node: Int) {
 }
 
 pub fn Trees.remove(self, edit memory: [u8], tree: Int, node: Int) {
+  spec before = @forest(old memory)
+
+  proved require @end <= memory.size and before.is_valid() and before.has(tree, node)
+  claim only_changed(old memory, memory, @at, @end) and @forest(memory).is_valid()
+  claim is_toggled(before, @forest(memory), tree, node)
+    and are_limits_set(before, @forest(memory), node, 0)
+
   link = node + 1
-  for kind in 0..kinds { @set_limit(edit memory, node, kind, 0) }
+  proof is_linked_if_ordered(before)
+  for kind in 0..kinds {
+    invariant only_changed(old memory, memory, @at, @end)
+    invariant are_first_limits_set(before, @forest(memory), node, kind, 0)
+
+    @set_limit(edit memory, node, kind, 0)
+  }
+
+  spec cleared = @forest(memory)
   loop {
+    invariant only_changed(old memory, memory, @at, @end)
+      and is_rearranged(cleared, @forest(memory))
+
+    proof is_linked_if_ordered(@forest(memory))
+    proof children_are_members(@forest(memory), tree, link)
     lower = @get(memory, link, left)
     higher = @get(memory, link, right)
     if lower == no_link and higher == no_link { break }
-    @rotate_up(edit memory, tree, if priority(lower) > priority(higher) { lower } else { higher })
+    is_lower_first = higher == no_link or (lower != no_link and priority(lower) > priority(higher))
+    @rotate_up(edit memory, tree, if is_lower_first { lower } else { higher })
   }
 
+  spec sunk = @forest(memory)
   above = @get(memory, link, parent)
   @attach(edit memory, tree, above, side_for(link, above), no_link)
   @set(edit memory, link, parent, no_link)
+  proof leaf_was_removed(sunk, @forest(memory), tree, link)
 }
 
 // Makes a node the parent of its parent.
 fn Trees.rotate_up(self, edit memory: [u8], tree: Int, link: Int) {
+  spec before = @forest(old memory)
+
+  proved require @end <= memory.size and before.is_valid() and before.has(tree, link - 1)
+  proved require before.get(link, parent) != no_link
+  claim only_changed(old memory, memory, @at, @end) and is_rearranged(before, @forest(memory))
+
+  proof is_linked_if_ordered(before)
+  proof may_rotate(before, tree, link)
   above = @get(memory, link, parent)
   top = @get(memory, above, parent)
   inner = side_for(above, link)
@@ -124,15 +339,26 @@ fn Trees.rotate_up(self, edit memory: [u8], tree: Int, link: Int) {
   @attach(edit memory, tree, link, inner, above)
   @attach(edit memory, tree, top, side_for(link, top), link)
   for kind in 0..kinds {
+    invariant only_changed(old memory, memory, @at, @end)
+    invariant is_rotated(before, @forest(memory), tree, link)
+    invariant are_resummed(before, @forest(memory), link, above, kind)
+
     _ = @update_highest(edit memory, above, kind)
     _ = @update_highest(edit memory, link, kind)
   }
+
+  proof rotation_keeps_forest(before, @forest(memory), tree, link)
 }
 
 // Makes `child` a child of `above`, or the root if that's no_link.
 fn Trees.attach(self, edit memory: [u8], tree: Int, above: Int, side: Int, child: Int) {
+  proved require @end <= memory.size and 0 <= tree < @count and (side == left or side == right)
+  proved require 0 <= above <= @nodes and 0 <= child <= @nodes
+  claim only_changed(old memory, memory, @at, @end)
+  claim is_attached(@forest(old memory), @forest(memory), tree, above, side, child)
+
   if above == no_link {
-    memory.store_le32(@roots_at + tree * 4, u32(child))
+    @set_root(edit memory, tree, child)
   } else {
     @set(edit memory, above, side, child)
   }
@@ -142,6 +368,14 @@ fn Trees.attach(self, edit memory: [u8], tree: Int, above: Int, side: Int, child
 
 // Returns whether the subtree's highest limit changed.
 fn Trees.update_highest(self, edit memory: [u8], link: Int, kind: Kind) -> Bool {
+  spec before = @forest(old memory)
+
+  proved require @end <= memory.size and 1 <= link <= @nodes
+  proved require before.get(link, left) <= @nodes and before.get(link, right) <= @nodes
+  claim only_changed(old memory, memory, @at, @end)
+  claim is_field_set(before, @forest(memory), link, highest + kind, before.sum(link, kind))
+  claim result == (before.get(link, highest + kind) != before.sum(link, kind))
+
   lower = @get(memory, @get(memory, link, left), highest + kind)
   higher = @get(memory, @get(memory, link, right), highest + kind)
   most = max(@get(memory, link, limits + kind), max(lower, higher))
@@ -150,13 +384,43 @@ fn Trees.update_highest(self, edit memory: [u8], link: Int, kind: Kind) -> Bool 
   true
 }
 
-fn Trees.root(self, memory: [u8], tree: Int) -> Int { memory.load_le32(@roots_at + tree * 4) }
+fn Trees.root(self, memory: [u8], tree: Int) -> Int {
+  claim if @end <= memory.size and 0 <= tree < @count { result == @forest(memory).root(tree) }
+
+  memory.load_le32(@at + tree * 4)
+}
+
+fn Trees.set_root(self, edit memory: [u8], tree: Int, link: Int) {
+  spec before = @forest(old memory)
+
+  proved require @end <= memory.size and 0 <= tree < @count
+  claim only_changed(old memory, memory, @at, @end)
+  claim every other: Int {
+    @forest(memory).root(other) == if other == tree { link } else { before.root(other) }
+  }
+
+  claim every any_link: Int {
+    every field: Int {
+      @forest(memory).get(any_link, field) == before.get(any_link, field)
+    }
+  }
+
+  memory.store_le32(@at + tree * 4, u32(link))
+}
 
 fn Trees.get(self, memory: [u8], link: Int, field: Int) -> Int {
+  claim if @end <= memory.size and 0 <= link <= @nodes and 0 <= field < fields {
+    result == @forest(memory).get(link, field)
+  }
+
   memory.load_le32(@nodes_at + link * node_bytes + field * 4)
 }
 
 fn Trees.set(self, edit memory: [u8], link: Int, field: Int, value: Int) {
+  proved require @end <= memory.size and 0 <= link <= @nodes and 0 <= field < fields
+  claim only_changed(old memory, memory, @at, @end)
+  claim is_field_set(@forest(old memory), @forest(memory), link, field, value)
+
   memory.store_le32(@nodes_at + link * node_bytes + field * 4, u32(value))
 }
 
@@ -164,7 +428,7 @@ fn side_for(link: Int, above: Int) -> Int {
   if link < above { left } else { right }
 }
 
-// Scrambles a link. Each step can be undone, so only no_link gets the lowest priority, 0.
+// Scrambles a link. Each step can be undone, so no two links get the same priority.
 fn priority(link: Int) -> u64 {
   mixed = u64(link) *% 0x9e37_79b9_7f4a_7c15
   (mixed ^ (mixed >> 32)) *% 0xbf58_476d_1ce4_e5b9
