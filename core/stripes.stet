@@ -251,6 +251,9 @@ pub inline fn each_bit(bits: u64, visit: fn(Int)) {
   var left = bits
   while left != 0 {
     decreases left
+    invariant every bit in 0..64 {
+      has_bit(left, bit) == (has_bit(bits, bit) and bit >= left.trailing_zeros())
+    }
 
     visit(left.trailing_zeros())
     left &= left - 1
