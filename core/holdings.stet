@@ -177,6 +177,20 @@ pub fn Holdings.banks_in(self, memory: [u8], owner: Owner, band: Int) -> Banks {
   if @find(memory, owner, band) is some(holding) { @banks(memory, holding) } else { 0 }
 }
 
+// Each holding's limits have been forgotten, unless its rows are as they were.
+pub spec fn limits_follow_rows(before: HoldingMap, after: HoldingMap) -> Bool {
+  every owner: Int {
+    every band: Int {
+      every kind in 0..kinds {
+        (banks, limit) = (after.slots.banks_in(owner, band), after.limit(owner, band, kind))
+        limit == (if banks == 0 { 0 } else { unknown })
+          or (banks == before.slots.banks_in(owner, band)
+            and limit == before.limit(owner, band, kind))
+      }
+    }
+  }
+}
+
 // One holding has new rows and no limits, or is gone, and the others are as they were.
 pub spec fn are_banks_set(
   before: HoldingMap,
@@ -265,6 +279,7 @@ pub fn Holdings.forget_limits(self, edit memory: [u8], band: Int) {
 
   filled = @filled(memory, band)
   each_bit(filled, slot => {
+    invariant slot == 64 or has_bit(filled, slot)
     invariant only_changed(old memory, memory, @trees.at, @trees.end)
       and @trees.forest(memory).is_valid()
     invariant forests.have_same_members(before.forest, @trees.forest(memory))

@@ -28,6 +28,7 @@ pub fn is_clear(bank: [u8], row: Size, owner: Owner, distance: Size) -> Bool {
 pub fn hold(edit bank: [u8], row: Size, owner: Owner, distance: Size) {
   require row < bank.size / entry_bytes, owner != nobody
   claim owner_of(bank, row) == owner and only_changed(old bank, bank, row)
+  claim is_clear(old bank, row, owner, distance)
   claim if is_separated(old bank, distance) { is_separated(bank, distance) }
 
   if not is_clear(bank, row, owner, distance) { panic("the search proposed an unsafe row") }
@@ -48,7 +49,7 @@ pub spec fn are_near(a: Int, b: Int, distance: Int) -> Bool {
   a - b <= distance and b - a <= distance
 }
 
-spec fn may_be_near(owner: Owner, other: Owner) -> Bool { other == nobody or other == owner }
+pub spec fn may_be_near(owner: Owner, other: Owner) -> Bool { other == nobody or other == owner }
 
 // Any two rows with different owners have at least `distance` rows between them.
 spec fn is_separated(bank: [u8], distance: Int) -> Bool {

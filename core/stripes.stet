@@ -248,14 +248,18 @@ pub spec fn has_cell_in(device: Device, word: Int, cells: u64, bank: Int) -> Boo
 
 // Visits the position of each bit that's set.
 pub inline fn each_bit(bits: u64, visit: fn(Int)) {
-  var left = bits
-  while left != 0 {
-    decreases left
-    invariant every bit in 0..64 {
-      has_bit(left, bit) == (has_bit(bits, bit) and bit >= left.trailing_zeros())
-    }
-
-    visit(left.trailing_zeros())
-    left &= left - 1
+  var bit = next_bit(bits, 0)
+  while bit < 64 {
+    visit(bit)
+    bit = next_bit(bits, bit + 1)
   }
+}
+
+// Returns the lowest bit that's set, from some position on, or 64 if there's none.
+inline fn next_bit(bits: u64, from: Int) -> Int {
+  require 0 <= from <= 64
+  claim from <= result <= 64 and (result == 64 or has_bit(bits, result)) by bits
+  claim every bit in 0..64 { not (from <= bit < result) or not has_bit(bits, bit) } by bits
+
+  if from == 64 { 64 } else { (bits & (all_cells <<% from)).trailing_zeros() }
 }

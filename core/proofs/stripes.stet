@@ -85,3 +85,12 @@ proof fn add_byte(device: Device, word: Int, position: Int) {
     u64(byte_offset(position, byte)),
   )
 }
+
+// What the operators do to two sets.
+pub proof fn sets_combine(a: u64, b: u64) {
+  claim every bit in 0..64 {
+    has_bit(a & ~b, bit) == (has_bit(a, bit) and not has_bit(b, bit))
+  }
+
+  claim every bit in 0..64 { has_bit(a ^ b, bit) == (has_bit(a, bit) != has_bit(b, bit)) }
+}

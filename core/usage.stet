@@ -1,0 +1,126 @@
+// Who has what in the device, as claims see it: which cells are in blocks, and who owns each row.
+// There's no code here. The other tables are only quicker ways to find these things out.
+
+part proofs/usage
+
+import ./cells { CellMap, Span, is_flipped }
+import ./device { Device }
+import ./layout { u32_at }
+import ./owners { Owner, are_near, entry_bytes, may_be_near, nobody }
+
+pub spec data OwnerMap { banks: Int, rows: Int, bytes: [u8] }
+
+pub spec fn OwnerMap.at(self, bank: Int, row: Int) -> Owner {
+  opaque
+
+  claim result == nobody or (0 <= bank < @banks and 0 <= row < @rows)
+
+  if 0 <= bank < @banks and 0 <= row < @rows {
+    u32_at(@bytes, (bank * @rows + row) * entry_bytes)
+  } else {
+    nobody
+  }
+}
+
+// No other owner has a row within the distance of this one.
+pub spec fn OwnerMap.is_clear(self, owner: Owner, bank: Int, row: Int, distance: Int) -> Bool {
+  every other in 0..@rows {
+    if are_near(row, other, distance) { may_be_near(owner, @at(bank, other)) }
+  }
+}
+
+pub spec fn OwnerMap.is_separated(self, distance: Int) -> Bool {
+  every bank in 0..@banks {
+    every row in 0..@rows {
+      @at(bank, row) == nobody or @is_clear(@at(bank, row), bank, row, distance)
+    }
+  }
+}
+
+pub spec data Usage { device: Device, distance: Int, cells: CellMap, owners: OwnerMap }
+
+pub spec fn Usage.row_owner(self, cell: Int) -> Owner {
+  @owners.at(@device.bank_of_cell(cell), @device.band_of(cell))
+}
+
+// Whose block a cell is in.
+pub spec fn Usage.holder(self, cell: Int) -> Owner {
+  if @cells.is_used(cell) { @row_owner(cell) } else { nobody }
+}
+
+pub spec fn Usage.has_block(self, owner: Owner, start: Int, end: Int) -> Bool {
+  0 <= start
+    and end <= @device.cell_count()
+    and @cells.is_block(start, end)
+    and @row_owner(start) == owner
+}
+
+pub spec fn Usage.is_clear(self, owner: Owner, cell: Int) -> Bool {
+  @owners.is_clear(owner, @device.bank_of_cell(cell), @device.band_of(cell), @distance)
+}
+
+// A row has an owner exactly when it has data, and all the rows under a block have the same one.
+pub spec fn Usage.is_valid(self) -> Bool {
+  opaque
+
+  @owners.banks == @device.banks
+    and @owners.rows == @device.rows
+    and @distance >= 0
+    and (every cell: Int {
+      if @cells.is_used(cell) {
+        0 <= cell < @device.cell_count() and @row_owner(cell) != nobody
+      }
+    })
+    and (every cell: Int {
+      if @cells.is_start(cell) { @cells.is_used(cell) }
+    })
+    and (every cell: Int {
+      if @cells.continues(cell) {
+        @cells.is_used(cell - 1) and @row_owner(cell - 1) == @row_owner(cell)
+      }
+    })
+    and every bank in 0..@device.banks {
+      every row in 0..@device.rows {
+        @owners.at(bank, row) == nobody or @cells.has_data(@device, bank, row)
+      }
+    }
+}
+
+pub spec fn is_same_device(before: Usage, after: Usage) -> Bool {
+  after.device == before.device
+    and after.distance == before.distance
+    and after.owners.banks == before.owners.banks
+    and after.owners.rows == before.owners.rows
+}
+
+// A block has been added in free cells, and its owner has the rows under it.
+pub spec fn is_added(before: Usage, after: Usage, owner: Owner, block: Span) -> Bool {
+  is_same_device(before, after)
+    and owner != nobody
+    and block.is_in(before.device)
+    and before.cells.is_free(block)
+    and is_flipped(before.cells, after.cells, block)
+    and every bank in 0..64 {
+      every row in 0..before.device.rows {
+        if block.touches(before.device, bank, row) {
+          after.owners.at(bank, row) == owner and may_be_near(owner, before.owners.at(bank, row))
+        } else {
+          after.owners.at(bank, row) == before.owners.at(bank, row)
+        }
+      }
+    }
+}
+
+// A block has been removed, and the rows that it left empty have been released.
+pub spec fn is_removed(before: Usage, after: Usage, owner: Owner, block: Span) -> Bool {
+  is_same_device(before, after)
+    and before.has_block(owner, block.start, block.end)
+    and is_flipped(before.cells, after.cells, block)
+    and every bank in 0..64 {
+      every row in 0..before.device.rows {
+        is_emptied = block.touches(before.device, bank, row)
+          and not after.cells.has_data(before.device, bank, row)
+        after.owners.at(bank, row) == if is_emptied { nobody } else { before.owners.at(bank, row) }
+      }
+    }
+}
