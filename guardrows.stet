@@ -7,13 +7,17 @@
 
 pub module
 
-import ./core/books { Books }
+part rules, core/proofs/guardrows
+
+import ./core/bands as band_table
+import ./core/books as bookkeeping { Books }
 import ./core/cells { Span }
 import ./core/device as mapping
 import ./core/layout { Layout }
 import ./core/openings
-import ./core/owners { Owner }
+import ./core/owners { Owner, nobody }
 import ./core/search
+import ./core/usage as usages { Usage }
 
 // Every block's offset is a multiple of this, and its size is rounded up to one.
 pub const cell_bytes = mapping.cell_bytes
@@ -62,9 +66,31 @@ pub unique type Allocator {
   books: Books,
   memory: List<u8>,
 }
+  claim @books.device == @device and @books.bands.distance == @distance
+  claim @memory.size == @device.cell_count() * cell_bytes
+  claim 1 <= @tenants <= max_tenants and @books.holdings.trees.count == first_tenant + @tenants
+  claim @bookkeeping_bytes == @books.end
+    and @bookkeeping_bytes % cell_bytes == 0
+    and @bookkeeping_bytes <= @memory.size
+  // A caller who writes to a block has to keep these two claims as well. That takes no steps, since
+  // they read the tables through a range that no tenant's block is in.
+  claim are_tables_valid(@books, @memory[..@bookkeeping_bytes])
+  claim every at in @bookkeeping_bytes..@memory.size {
+    @memory[at] == 0 or is_in_block(@books, @memory[..@bookkeeping_bytes], at)
+  }
 
 // Makes the device's memory, with `distance` empty rows to be kept between different tenants.
 pub fn Allocator.new(device: Device, distance: Int, tenants: Int) -> Allocator fails BadSetup {
+  claim if succeeds {
+    result.device == device and result.distance == distance and result.tenants == tenants
+  }
+
+  claim if succeeds {
+    every at in 0..device.size() {
+      result.holder(at) == if at < result.bookkeeping_bytes { Holder.bookkeeping } else { :nobody }
+    }
+  }
+
   if not (0 <= distance < device.rows) { fail :distance }
   if not (1 <= tenants <= max_tenants) { fail :tenants }
   var layout = Layout.new()
@@ -72,37 +98,116 @@ pub fn Allocator.new(device: Device, distance: Int, tenants: Int) -> Allocator f
   if layout.size > device.size() { fail :device_too_small }
 
   var memory = List.filled(device.size(), u8(0))
-  openings.prepare(books, edit memory)
-  books.add_block(edit memory, bookkeeper, Span { start: 0, end: layout.size / cell_bytes })
+  prepare_tables(books, edit memory[..layout.size])
   Allocator { device, distance, tenants, bookkeeping_bytes: layout.size, books, memory }
+}
+
+// The bookkeeping's first record is of its own block.
+fn prepare_tables(books: Books, edit tables: [u8]) {
+  proved require tables.size == books.end
+    and books.end % cell_bytes == 0
+    and every byte in tables { byte == 0 }
+  proved require books.holdings.trees.count >= first_tenant
+  claim are_tables_valid(books, tables)
+  claim every cell: Int {
+    books.ledger(tables).usage.holder(cell)
+      == if 0 <= cell < books.end / cell_bytes { bookkeeper } else { nobody }
+  }
+
+  openings.prepare(books, edit tables)
+  spec empty = books.ledger(tables)
+  block = Span { start: 0, end: books.end / cell_bytes }
+  proof bookkeeping.ready_books_have_trees(books, tables)
+  books.add_block(edit tables, bookkeeper, block)
+  proof usages.adding_keeps_usage(empty.usage, books.ledger(tables).usage, bookkeeper, block)
 }
 
 // Returns the offset of a new block, which has at least `size` consecutive bytes.
 pub fn Allocator.allocate(edit self, tenant: Int, size: Int) -> Int fails Refusal {
+  spec rounded = (size + cell_bytes - 1) / cell_bytes * cell_bytes
+
   claim never allocates
+  claim (fails :unknown_tenant) == not @is_tenant(tenant)
+  claim (fails :bad_size) == (@is_tenant(tenant) and size <= 0)
+  claim never fails :not_a_block
+
+  // The block was free, and is now the tenant's. No other byte changes hands, or changes.
+  claim if succeeds {
+    @has_block(tenant, result, rounded) and (old self).is_free(result, rounded)
+  }
+
+  claim if succeeds {
+    is_handed_over(old self, self, result, rounded, :tenant(tenant))
+  }
+
+  claim if fails { is_handed_over(old self, self, 0, 0, :nobody) }
+  claim @memory[@bookkeeping_bytes..] == (old @memory)[@bookkeeping_bytes..]
 
   owner = @owner_for(tenant) else fail :unknown_tenant
   if size <= 0 { fail :bad_size }
   if size > @memory.size { fail :no_room }
 
   cells = size.ceil_div(cell_bytes)
-  start = search.find_place(@books, edit @memory, owner, cells) else fail :no_room
-  @books.add_block(edit @memory, owner, Span { start, end: start + cells })
+  start =
+    search.find_place(@books, edit @memory[..@bookkeeping_bytes], owner, cells) else fail :no_room
+  block = Span { start, end: start + cells }
+  proof bookkeeping.ready_books_have_trees(@books, @memory[..@bookkeeping_bytes])
+  @books.add_block(edit @memory[..@bookkeeping_bytes], owner, block)
+  proof usages.adding_keeps_usage(
+    (old self).usage(),
+    @books.ledger(@memory[..@bookkeeping_bytes]).usage,
+    owner,
+    block,
+  )
+  proof usages.adding_keeps_blocks(
+    (old self).usage(),
+    @books.ledger(@memory[..@bookkeeping_bytes]).usage,
+    owner,
+    block,
+  )
   start * cell_bytes
 }
 
 // Wipes a block and frees it. Rows that it leaves empty are given up, along with their guards.
 pub fn Allocator.free(edit self, tenant: Int, offset: Int) fails Refusal {
+  spec size = (old self).block_size(tenant, offset)
+
   claim never allocates
+  claim (fails :unknown_tenant) == not @is_tenant(tenant)
+  claim (fails :not_a_block) == (@is_tenant(tenant) and size == 0)
+  claim succeeds == (size > 0)
+  claim if fails { identical(self, old self) }
+
+  // The block is wiped and is nobody's. No other byte changes hands, or changes.
+  claim if succeeds { is_handed_over(old self, self, offset, size, :nobody) }
+  claim if succeeds {
+    every at in @bookkeeping_bytes..@memory.size {
+      @memory[at] == if offset <= at < offset + size { 0 } else { (old @memory)[at] }
+    }
+  }
 
   owner = @owner_for(tenant) else fail :unknown_tenant
   block = @find_block(owner, offset) else fail :not_a_block
   @memory[offset..block.end * cell_bytes].fill(0)
-  if @books.remove_block(edit @memory, owner, block) {
-    search.note_released_rows(@books, edit @memory, block)
+  prove @memory[..@bookkeeping_bytes] == (old self).tables()
+  if @books.remove_block(edit @memory[..@bookkeeping_bytes], owner, block) {
+    search.note_released_rows(@books, edit @memory[..@bookkeeping_bytes], block)
   } else {
-    search.note_freed_cells(@books, edit @memory, owner, block)
+    search.note_freed_cells(@books, edit @memory[..@bookkeeping_bytes], owner, block)
   }
+
+  proof usages.removing_keeps_usage(
+    (old self).usage(),
+    @books.ledger(@memory[..@bookkeeping_bytes]).usage,
+    owner,
+    block,
+  )
+  proof usages.removing_keeps_blocks(
+    (old self).usage(),
+    @books.ledger(@memory[..@bookkeeping_bytes]).usage,
+    owner,
+    block,
+  )
 }
 
 // Returns the bytes of a tenant's block, to read or to change in place.
@@ -112,36 +217,72 @@ pub fn Allocator.block(self, tenant: Int, offset: Int) -> edit [u8]? {
 }
 
 // The bytes spent on separation, which are those of the empty rows near any row with data.
-pub fn Allocator.guard_bytes(self) -> Int { @books.bands.guard_rows(@memory) * @device.row_bytes }
+pub fn Allocator.guard_bytes(self) -> Int {
+  claim result == @guard_row_count() * @device.row_bytes
+
+  proof guards_are_counted(self)
+  @books.bands.guard_rows(@tables()) * @device.row_bytes
+}
 
 // The local check: whether a tenant's data at these offsets would be a safe distance from everyone
 // else's. It only reads the owners of the rows under the range and near them, so it works on any
 // placement, real or proposed. It's false for a range that's empty or isn't all in the device.
 pub fn Allocator.is_safe(self, tenant: Int, offset: Int, size: Int) -> Bool {
+  claim result == (@is_tenant(tenant) and size > 0 and @is_safe_range(tenant, offset, size))
+
   owner = @owner_for(tenant) else return false
   if offset < 0 or size <= 0 or size > @memory.size - offset { return false }
   span = Span { start: offset / cell_bytes, end: (offset + size).ceil_div(cell_bytes) }
-  @books.is_clear(@memory, owner, span)
+  proof range_is_safe(self, tenant, offset, size)
+  @books.is_clear(@tables(), owner, span)
 }
 
 pub fn Allocator.row_use(self, bank: Int, row: Int) -> RowUse {
   require 0 <= bank < @device.banks, 0 <= row < @device.rows
+  claim match result {
+    :tenant(tenant) => @has_data_of(:tenant(tenant), bank, row)
+    :bookkeeping => @has_data_of(:bookkeeping, bank, row)
+    :guard => @is_guard(bank, row)
+    :open => @is_empty_row(bank, row) and not @is_guard(bank, row)
+  }
 
-  owner = @books.owner_of(@memory, bank, row)
+  proof rows_have_their_owners_data(self, bank, row)
+  proof guards_are_covered(self, bank, row)
+  owner = @books.owner_of(@tables(), bank, row)
   if owner >= first_tenant { return :tenant(owner - first_tenant) }
   if owner == bookkeeper { return :bookkeeping }
-  if ((@books.bands.covered(@memory, row) >> bank) & 1) == 1 { :guard } else { :open }
+  if ((@books.bands.covered(@tables(), row) >> bank) & 1) == 1 { :guard } else { :open }
 }
 
 // The whole device, to read. Only blocks can be written, so nothing can be put in a guard row.
 pub fn Allocator.device_memory(self) -> [u8] { @memory }
+
+// The tables are only ever given this part of the memory, so they can't reach a block.
+fn Allocator.tables(self) -> [u8] { @memory[..@bookkeeping_bytes] }
 
 fn Allocator.owner_for(self, tenant: Int) -> Owner? {
   if 0 <= tenant < @tenants { u32(first_tenant + tenant) } else { none }
 }
 
 fn Allocator.find_block(self, owner: Owner, offset: Int) -> Span? {
+  spec size = @block_size(owner - first_tenant, offset)
+
+  proved require @is_tenant(owner - first_tenant)
+  claim (result is none) == (size == 0)
+  claim if result is some(block) {
+    @usage().has_block(owner, block.start, block.end)
+      and block.start * cell_bytes == offset
+      and block.end * cell_bytes == offset + size
+      and offset >= @bookkeeping_bytes
+      and block.end * cell_bytes <= @memory.size
+      and every at in offset..block.end * cell_bytes { is_in_block(@books, @tables(), at) }
+  }
+
   if not (0 <= offset < @memory.size) or offset % cell_bytes != 0 { return none }
-  if @books.owner_of_cell(@memory, offset / cell_bytes) != owner { return none }
-  @books.cells.block_at(@memory, offset / cell_bytes)
+  if @books.owner_of_cell(@tables(), offset / cell_bytes) != owner { return none }
+  proof usages.block_has_one_owner(@usage(), bookkeeper, 0, @bookkeeping_bytes / cell_bytes)
+  block = try @books.cells.block_at(@tables(), offset / cell_bytes)
+  proof usages.block_has_one_owner(@usage(), owner, block.start, block.end)
+  prove @has_block(owner - first_tenant, offset, block.size() * cell_bytes)
+  block
 }

@@ -89,6 +89,28 @@ pub spec fn Books.is_valid(self, memory: [u8]) -> Bool {
   @end <= memory.size and @ledger(memory).usage.is_valid() and @ledger(memory).is_in_step()
 }
 
+// The tree of openings is the only one in its forest, and has a node for every band.
+pub const open_tree = 0
+
+pub spec fn Books.is_ready(self, memory: [u8]) -> Bool {
+  opaque
+
+  openings = @openings.forest(memory)
+  @is_valid(memory)
+    and openings.is_valid()
+    and every band in 0..@device.rows { openings.has(open_tree, band) }
+}
+
+// All that a search may do to the memory is to change the trees' limits.
+pub spec fn Books.differ_in_limits(self, before: [u8], after: [u8]) -> Bool {
+  (was, now) = (@ledger(before), @ledger(after))
+  @is_ready(after)
+    and only_changed(before, after, 0, @end)
+    and now.usage == was.usage
+    and now.bands == was.bands
+    and now.holdings.slots == was.holdings.slots
+}
+
 // Owners are numbered below owner_count.
 pub fn Books.new(edit layout: Layout, device: Device, distance: Size, owner_count: Size) -> Books {
   claim result.device == device and result.bands.distance == distance

@@ -23,6 +23,8 @@ pub fn scan_band(
   size: Int,
   usable: fn(Int) -> Banks,
 ) -> Scan {
+  claim if band >= 0 and result is :too_short(found) { found.end >= 0 }
+
   whole = books.cells.of_band(band)
   banks = usable(band)
   if banks == 0 { return :too_short(Shortfall { longest: 0, end: whole.end }) }
@@ -101,6 +103,8 @@ pub fn limit_for(books: Books, longest_run: Int) -> Int {
 // Returns the bands that a remembered run can touch, if it touches the given ones. No run goes all
 // the way through a band that has a block in it.
 pub fn reach_of_runs(books: Books, memory: [u8], range: BandRange) -> BandRange {
+  claim 0 <= result.first and result.last < books.bands.count
+
   most = books.bands.widen(range, longest_remembered)
   least = books.bands.widen(range, 1)
   var first = least.first, last = least.last

@@ -124,3 +124,14 @@ pub spec fn is_removed(before: Usage, after: Usage, owner: Owner, block: Span) -
       }
     }
 }
+
+pub spec fn are_other_blocks_kept(before: Usage, after: Usage, block: Span) -> Bool {
+  every owner: Owner {
+    every start in 0..before.device.cell_count() {
+      every end in 0..before.device.cell_count() + 1 {
+        block.has(start)
+          or after.has_block(owner, start, end) == before.has_block(owner, start, end)
+      }
+    }
+  }
+}

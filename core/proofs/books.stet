@@ -182,3 +182,71 @@ proof fn toggling_catches_up(
   prove is_indexed(was, before.bands, before.holdings.slots)
   prove is_indexed(now, after.bands, after.holdings.slots)
 }
+
+// What a search needs to know before it starts.
+pub proof fn ready_books_have_trees(books: Books, memory: [u8]) {
+  spec ledger = books.ledger(memory)
+
+  require books.is_ready(memory)
+
+  claim books.is_valid(memory) and ledger.holdings.is_valid() and ledger.holdings.slots.is_tidy()
+  claim ledger.holdings.forest.is_valid() and ledger.openings.is_valid()
+  claim every band: Int {
+    ledger.openings.has(open_tree, band) == (0 <= band < books.device.rows)
+  }
+
+  claim every band in 0..books.device.rows { ledger.openings.is_member(band) }
+
+  forests.members_are_nodes(ledger.openings)
+  prove ledger.holdings.is_valid()
+  prove every band in 0..books.device.rows { ledger.openings.is_member(band) } by {
+    prove ledger.openings.has(open_tree, band)
+  }
+}
+
+pub proof fn holdings_were_searched(books: Books, before: [u8], after: [u8]) {
+  require books.is_ready(before), books.holdings.map(after).is_valid()
+  require only_changed(before, after, books.holdings.trees.at, books.holdings.trees.end)
+  claim books.differ_in_limits(before, after)
+    and books.ledger(after).openings == books.ledger(before).openings
+
+  other_tables_are_kept(books, before, after, books.holdings.trees.at, books.holdings.trees.end)
+}
+
+pub proof fn holding_limit_was_set(
+  books: Books,
+  before: [u8],
+  after: [u8],
+  owner: Owner,
+  band: Int,
+  kind: Int,
+  cells: Int,
+) {
+  spec was = books.ledger(before)
+  spec now = books.ledger(after)
+  spec holding = was.holdings.slots.holding(owner, band)
+
+  require books.is_ready(before), holding != -1
+  require only_changed(before, after, books.holdings.trees.at, books.holdings.trees.end)
+  require forests.is_limit_set(was.holdings.forest, now.holdings.forest, holding, kind, cells)
+
+  claim books.differ_in_limits(before, after) and now.openings == was.openings
+  claim holding_table.is_limit_set(was.holdings, now.holdings, owner, band, kind, cells)
+
+  ready_books_have_trees(books, before)
+  other_tables_are_kept(books, before, after, books.holdings.trees.at, books.holdings.trees.end)
+  holding_table.limit_was_set(was.holdings, now.holdings, owner, band, kind, cells)
+  holdings_were_searched(books, before, after)
+}
+
+pub proof fn openings_were_searched(books: Books, before: [u8], after: [u8]) {
+  spec was = books.ledger(before)
+  spec now = books.ledger(after)
+
+  require books.is_ready(before), only_changed(before, after, books.openings.at, books.openings.end)
+  require now.openings.is_valid(), forests.have_same_members(was.openings, now.openings)
+
+  claim books.differ_in_limits(before, after) and now.holdings == was.holdings
+
+  other_tables_are_kept(books, before, after, books.openings.at, books.openings.end)
+}

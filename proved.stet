@@ -1,0 +1,25 @@
+// A write to a block is made by the caller, so claims about one go on functions that call the
+// package as a program would. Like any caller, these also have to keep the Allocator's own claims.
+
+import ./guardrows { Allocator, is_handed_over }
+
+// Whatever a tenant writes to a block, no byte changes hands, and none outside the block changes.
+pub fn overwrite(edit heap: Allocator, tenant: Int, offset: Int, contents: [u8]) {
+  spec size = (old heap).block_size(tenant, offset)
+
+  claim is_handed_over(old heap, heap, 0, 0, :nobody)
+  claim every at in 0..heap.device_memory().size {
+    offset <= at < offset + size or heap.device_memory()[at] == (old heap).device_memory()[at]
+  }
+
+  if edit heap.block(tenant, offset) is some(bytes) { bytes.copy_from(contents) }
+}
+
+// A caller needs no steps, even if it writes in a loop, or lends the block on.
+pub fn fill_and_sort(edit heap: Allocator, tenant: Int, size: Int) {
+  offset = heap.allocate(tenant, size)
+  edit bytes = heap.block(tenant, offset) else return
+  for at in 0..bytes.size { bytes[at] = u8.wrap(at) }
+  bytes.sort()
+  heap.free(tenant, offset)
+}

@@ -1,0 +1,187 @@
+// The words that the allocator's claims use, and the rules that follow from those claims. They're
+// all about bytes, and the banks and rows that `Device.locate` is proved to give for them.
+
+part of guardrows
+
+pub spec type Holder = nobody | bookkeeping | tenant(Int)
+
+pub spec fn Allocator.is_tenant(self, tenant: Int) -> Bool { 0 <= tenant < @tenants }
+
+// Whose block a byte is in. `new`, `allocate` and `free` each claim what they do to this.
+pub spec fn Allocator.holder(self, at: Int) -> Holder {
+  if 0 <= at < @memory.size { holder_for(@usage().holder(at / cell_bytes)) } else { :nobody }
+}
+
+pub spec fn Allocator.has_block(self, tenant: Int, offset: Int, size: Int) -> Bool {
+  @is_tenant(tenant)
+    and offset % cell_bytes == 0
+    and size % cell_bytes == 0
+    and size > 0
+    and @usage()
+      .has_block(u32(first_tenant + tenant), offset / cell_bytes, (offset + size) / cell_bytes)
+}
+
+// The size of a tenant's block at an offset, or 0 if it has none there.
+pub spec fn Allocator.block_size(self, tenant: Int, offset: Int) -> Int {
+  opaque
+
+  claim result == 0 or @has_block(tenant, offset, result)
+  claim every size in 0..@memory.size + 1 { not @has_block(tenant, offset, size) or size == result }
+
+  range_list(0, @memory.size + 1).find_where(size => @has_block(tenant, offset, size)) else 0
+}
+
+pub spec fn Allocator.is_free(self, offset: Int, size: Int) -> Bool {
+  0 <= offset
+    and offset + size <= @memory.size
+    and every at in offset..offset + size { @holder(at) == :nobody }
+}
+
+// One range of bytes has a new holder. Every other byte has the same one, and every block that
+// starts outside the range is as it was.
+pub spec fn is_handed_over(
+  before: Allocator,
+  after: Allocator,
+  offset: Int,
+  size: Int,
+  holder: Holder,
+) -> Bool {
+  (every at in 0..before.memory.size {
+    after.holder(at) == if offset <= at < offset + size { holder } else { before.holder(at) }
+  })
+    and every tenant in 0..before.tenants {
+      every start in 0..before.memory.size {
+        every length in 0..before.memory.size + 1 {
+          offset <= start < offset + size
+            or after.has_block(tenant, start, length) == before.has_block(tenant, start, length)
+        }
+      }
+    }
+}
+
+// Whether heavy use of one byte's row could disturb another byte.
+pub spec fn Allocator.are_close(self, a: Int, b: Int) -> Bool {
+  @device.bank_of(a) == @device.bank_of(b)
+    and (@device.row_of(a) - @device.row_of(b)).abs() <= @distance
+}
+
+// No byte of a range is close to anyone's data but one tenant's.
+pub spec fn Allocator.is_safe_range(self, tenant: Int, offset: Int, size: Int) -> Bool {
+  0 <= offset
+    and offset + size <= @memory.size
+    and every at in offset..offset + size { @is_safe_byte(:tenant(tenant), at) }
+}
+
+pub spec fn Allocator.is_safe_byte(self, holder: Holder, at: Int) -> Bool {
+  opaque
+
+  every other in 0..@memory.size {
+    not @are_close(at, other) or @holder(other) == :nobody or @holder(other) == holder
+  }
+}
+
+pub spec fn Allocator.is_in_row(self, at: Int, bank: Int, row: Int) -> Bool {
+  @device.bank_of(at) == bank and @device.row_of(at) == row
+}
+
+pub spec fn Allocator.has_data_of(self, holder: Holder, bank: Int, row: Int) -> Bool {
+  opaque
+
+  any at in 0..@memory.size { @is_in_row(at, bank, row) and @holder(at) == holder }
+}
+
+pub spec fn Allocator.is_empty_row(self, bank: Int, row: Int) -> Bool {
+  opaque
+
+  every at in 0..@memory.size { not @is_in_row(at, bank, row) or @holder(at) == :nobody }
+}
+
+// A guard is an empty row that's within the distance of one with data.
+pub spec fn Allocator.is_guard(self, bank: Int, row: Int) -> Bool {
+  opaque
+
+  @is_empty_row(bank, row) and any other in 0..@device.rows {
+    (other - row).abs() <= @distance and not @is_empty_row(bank, other)
+  }
+}
+
+pub spec fn Allocator.guard_row_count(self) -> Int {
+  range_list(0, @device.rows)
+    .sum(row => range_list(0, @device.banks).count(bank => @is_guard(bank, row)))
+}
+
+// Every byte of a block is its tenant's, and none is in another block.
+pub proof fn blocks_do_not_overlap(
+  heap: Allocator,
+  tenant: Int,
+  offset: Int,
+  other_tenant: Int,
+  other_offset: Int,
+) {
+  spec size = heap.block_size(tenant, offset)
+  spec other_size = heap.block_size(other_tenant, other_offset)
+
+  require size > 0 and other_size > 0
+
+  claim offset >= heap.bookkeeping_bytes
+    and every at in offset..offset + size { heap.holder(at) == :tenant(tenant) }
+  claim offset + size <= other_offset
+    or other_offset + other_size <= offset
+    or (offset == other_offset and tenant == other_tenant)
+
+  bookkeeping.ready_books_have_trees(heap.books, heap.tables())
+  usages.block_has_one_owner(heap.usage(), bookkeeper, 0, heap.bookkeeping_bytes / cell_bytes)
+  usages.block_has_one_owner(
+    heap.usage(),
+    u32(first_tenant + tenant),
+    offset / cell_bytes,
+    (offset + size) / cell_bytes,
+  )
+}
+
+// A tenant can reach the bytes of its own blocks, and no others.
+pub proof fn only_own_blocks_are_lent(heap: Allocator, tenant: Int, offset: Int) {
+  spec size = heap.block_size(tenant, offset)
+
+  claim (heap.block(tenant, offset) is not none) == (size > 0)
+  claim if heap.block(tenant, offset) is some(bytes) {
+    bytes == heap.device_memory()[offset..offset + size]
+  }
+}
+
+// The bookkeeping has its bytes for good.
+pub proof fn bookkeeping_is_a_tenant(heap: Allocator) {
+  claim every at in 0..heap.bookkeeping_bytes { heap.holder(at) == :bookkeeping }
+
+  bookkeeping.ready_books_have_trees(heap.books, heap.tables())
+  usages.block_has_one_owner(heap.usage(), bookkeeper, 0, heap.bookkeeping_bytes / cell_bytes)
+}
+
+// Rows with different tenants' data are never within the distance in the same bank.
+pub proof fn tenants_are_apart(heap: Allocator, a: Int, b: Int) {
+  spec first = heap.device.locate(a)
+  spec second = heap.device.locate(b)
+
+  require heap.holder(a) != :nobody, heap.holder(b) != :nobody, heap.holder(a) != heap.holder(b)
+
+  claim first.bank != second.bank or (first.row - second.row).abs() > heap.distance
+
+  bookkeeping.ready_books_have_trees(heap.books, heap.tables())
+  mapping.cell_is_in_one_row(heap.device, a)
+  mapping.cell_is_in_one_row(heap.device, b)
+  prove heap.usage().owners.is_separated(heap.distance)
+}
+
+// A guard row has no block, no bookkeeping, and nothing left of a freed block.
+pub proof fn guards_hold_nothing(heap: Allocator, at: Int) {
+  spec place = heap.device.locate(at)
+
+  require 0 <= at < heap.device.size(), heap.row_use(place.bank, place.row) == :guard
+
+  claim heap.holder(at) == :nobody and heap.device_memory()[at] == 0
+
+  bookkeeping.ready_books_have_trees(heap.books, heap.tables())
+  bookkeeping_is_a_tenant(heap)
+  mapping.cell_is_in_one_row(heap.device, at)
+  prove heap.is_empty_row(place.bank, place.row)
+}
