@@ -32,15 +32,18 @@ test "scans agree with trying each cell" (seed: u32, blocks: Busyness, size: Run
     if is_free[767 - cell] { ahead[767 - cell] = ahead[768 - cell] + 1 }
   }
 
+  rule: ProofOnly<Rule> = proof_only(:listed(usable))
   for cell in [0, 128, 768, rng.below(768), rng.below(768)] {
-    expect run_end(books, memory, cell, size, at => usable[at]) == cell + min(ahead[cell], size)
-    expect run_start(books, memory, cell, size, at => usable[at]) == cell - min(behind[cell], size)
+    expect run_end(books, memory, cell, size, at => usable[at], rule)
+      == cell + min(ahead[cell], size)
+    expect run_start(books, memory, cell, size, at => usable[at], rule)
+      == cell - min(behind[cell], size)
   }
 
   for band in 0..6 {
     first = max(band * 128 - size + 1, 0)
     lowest = ahead[first..band * 128 + 128].find_where(run => run >= size).map(at => first + at)
-    match scan_band(books, memory, band, size, at => usable[at]) {
+    match scan_band(books, memory, band, size, at => usable[at], rule) {
       :fits_at(start) => expect lowest == start
       :too_short(shortfall) => {
         cells = List.filled_by(128, at => band * 128 + at).filter(cell => is_free[cell])

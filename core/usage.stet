@@ -7,6 +7,7 @@ import ./cells { CellMap, Span, is_flipped }
 import ./device { Device }
 import ./layout { u32_at }
 import ./owners { Owner, are_near, entry_bytes, may_be_near, nobody }
+import ./stripes { Banks }
 
 pub spec data OwnerMap { banks: Int, rows: Int, bytes: [u8] }
 
@@ -132,6 +133,47 @@ pub spec fn are_other_blocks_kept(before: Usage, after: Usage, block: Span) -> B
         block.has(start)
           or after.has_block(owner, start, end) == before.has_block(owner, start, end)
       }
+    }
+  }
+}
+
+// Which rows a search may use: an owner's own, those of some banks that are safe for it, those that
+// are neither held nor guards, or a set of banks for each band.
+pub spec type Rule = own(Owner) | safe(Owner, Banks) | open | listed([Banks])
+
+pub spec fn Usage.allows(self, rule: Rule, bank: Int, row: Int) -> Bool {
+  match rule {
+    :own(owner) => @owners.at(bank, row) == owner
+    :safe(owner, banks) => has_bit(banks, bank) and @owners.is_clear(owner, bank, row, @distance)
+    :open => @owners.is_clear(nobody, bank, row, @distance)
+    :listed(banks) => has_bit(banks.get(row) else 0, bank)
+  }
+}
+
+pub spec fn Usage.allows_just(self, rule: Rule, banks: Banks, row: Int) -> Bool {
+  every bank in 0..@device.banks { has_bit(banks, bank) == @allows(rule, bank, row) }
+}
+
+pub spec fn Usage.is_usable(self, rule: Rule, cell: Int) -> Bool {
+  opaque
+
+  claim not result or (0 <= cell < @device.cell_count() and not @cells.is_used(cell))
+
+  0 <= cell < @device.cell_count()
+    and not @cells.is_used(cell)
+    and @allows(rule, @device.bank_of_cell(cell), @device.band_of(cell))
+}
+
+// A *place* is some consecutive free cells, all in rows that a rule allows.
+pub spec fn Usage.is_place(self, rule: Rule, start: Int, end: Int) -> Bool {
+  0 <= start < end <= @device.cell_count() and every cell in start..end { @is_usable(rule, cell) }
+}
+
+// No place that overlaps some cells has more than `most`.
+pub spec fn Usage.is_limited(self, rule: Rule, from: Int, to: Int, most: Int) -> Bool {
+  every start in 0..to {
+    every end in from + 1..@device.cell_count() + 1 {
+      end - start <= most or not @is_place(rule, start, end)
     }
   }
 }

@@ -14,7 +14,7 @@ spec fn Slots.filled(self, band: Int) -> u64 {
   u64_at(@filled_bytes, band * 8)
 }
 
-spec fn Slots.banks(self, holding: Int) -> Banks {
+pub spec fn Slots.banks(self, holding: Int) -> Banks {
   opaque
 
   u64_at(@slot_bytes, holding * slot_bytes)
