@@ -4,7 +4,7 @@
 
 part proofs/runs
 
-import ./bands { BandRange }
+import ./bands { BandMap, BandRange }
 import ./books { Books }
 import ./device as mapping
 import ./stripes { Banks, all_cells }
@@ -13,7 +13,7 @@ import ./usage { Rule, Usage }
 
 // A run that's longer than this many bands gets no limit, and is measured again by each search that
 // meets it. In return, releasing a row only has to reset the limits within this many bands.
-const longest_remembered = 32
+pub const longest_remembered = 32
 
 pub type Scan = fits_at(Int) | too_short(Shortfall)
 
@@ -40,7 +40,7 @@ pub fn scan_band(
   claim match result {
     :fits_at(start) => usage.is_place(rule, start, start + size)
     :too_short(found) => 0 <= found.longest < size
-      and found.end >= books.device.band_start(band + 1)
+      and books.device.band_start(band + 1) <= found.end <= books.cells.count
       and usage.is_limited(rule, books.device.band_start(band), found.end, found.longest)
   }
 
@@ -252,13 +252,33 @@ pub fn run_start(
 
 // Returns the limit to record after a search has failed.
 pub fn limit_for(books: Books, longest_run: Int) -> Int {
+  claim result == unknown
+    or (result == longest_run and longest_run < longest_remembered * books.device.band_cells())
+
+  proof mapping.bands_have_their_sizes(books.device, 0, longest_remembered)
+  proof unfold books.device.band_start(0)
+  proof mapping.band_has_its_cells(books.device, longest_run, longest_remembered)
   if books.cells.band_of(longest_run) < longest_remembered { longest_run } else { unknown }
+}
+
+// A range goes past each end of another: to the end of the device, as far as a run is remembered,
+// or to a band that has a block in it.
+pub spec fn is_reach(bands: BandMap, first: Int, last: Int, reached: BandRange) -> Bool {
+  0 <= reached.first <= max(first, 0)
+    and min(last, bands.rows - 1) <= reached.last < bands.rows
+    and (reached.first == max(first - longest_remembered, 0)
+      or (reached.first < first and bands.held(reached.first) != 0))
+    and (reached.last == min(last + longest_remembered, bands.rows - 1)
+      or (reached.last > last and bands.held(reached.last) != 0))
 }
 
 // Returns the bands that a remembered run can touch, if it touches the given ones. No run goes all
 // the way through a band that has a block in it.
 pub fn reach_of_runs(books: Books, memory: [u8], range: BandRange) -> BandRange {
-  claim 0 <= result.first and result.last < books.bands.count
+  spec bands = books.bands.map(memory)
+
+  proved require books.end <= memory.size and 0 <= range.first <= range.last < books.bands.count
+  claim is_reach(bands, range.first, range.last, result)
 
   most = books.bands.widen(range, longest_remembered)
   least = books.bands.widen(range, 1)

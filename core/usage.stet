@@ -4,10 +4,10 @@
 part proofs/usage
 
 import ./cells { CellMap, Span, is_flipped }
-import ./device { Device }
+import ./device as mapping { Device }
 import ./layout { u32_at }
 import ./owners { Owner, are_near, entry_bytes, may_be_near, nobody }
-import ./stripes { Banks }
+import ./stripes { Banks, all_cells }
 
 pub spec data OwnerMap { banks: Int, rows: Int, bytes: [u8] }
 
@@ -176,4 +176,10 @@ pub spec fn Usage.is_limited(self, rule: Rule, from: Int, to: Int, most: Int) ->
       end - start <= most or not @is_place(rule, start, end)
     }
   }
+}
+
+pub spec fn Usage.is_band_limited(self, rule: Rule, band: Int, most: Int) -> Bool {
+  opaque
+
+  @is_limited(rule, @device.band_start(band), @device.band_start(band + 1), most)
 }

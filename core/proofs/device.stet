@@ -112,3 +112,11 @@ pub proof fn bands_are_even(device: Device, band: Int) {
   unfold device.band_start(band + 1)
   unfold device.band_start(device.rows)
 }
+
+pub proof fn bands_have_their_sizes(device: Device, first: Int, end: Int) {
+  claim device.band_start(end) - device.band_start(first) == (end - first) * device.band_cells()
+  claim if first <= end { device.band_start(first) <= device.band_start(end) }
+
+  unfold device.band_start(first)
+  unfold device.band_start(end)
+}
