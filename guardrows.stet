@@ -115,11 +115,18 @@ fn prepare_tables(books: Books, edit tables: [u8]) {
   }
 
   openings.prepare(books, edit tables)
-  spec empty = books.ledger(tables)
+  proof search.empty_books_are_searchable(books, tables)
+  spec empty = tables
   block = Span { start: 0, end: books.end / cell_bytes }
   proof bookkeeping.ready_books_have_trees(books, tables)
   books.add_block(edit tables, bookkeeper, block)
-  proof usages.adding_keeps_usage(empty.usage, books.ledger(tables).usage, bookkeeper, block)
+  proof search.adding_hides_nothing(books, empty, tables, bookkeeper, block)
+  proof usages.adding_keeps_usage(
+    books.ledger(empty).usage,
+    books.ledger(tables).usage,
+    bookkeeper,
+    block,
+  )
 }
 
 // Returns the offset of a new block, which has at least `size` consecutive bytes.
@@ -131,10 +138,20 @@ pub fn Allocator.allocate(edit self, tenant: Int, size: Int) -> Int fails Refusa
   claim (fails :bad_size) == (@is_tenant(tenant) and size <= 0)
   claim never fails :not_a_block
 
-  // The block was free, and is now the tenant's. No other byte changes hands, or changes.
-  claim if succeeds {
-    @has_block(tenant, result, rounded) and (old self).is_free(result, rounded)
+  // It's refused only if there's no safe place, and goes in the tenant's own rows if it can.
+  claim if fails :no_room {
+    every at in 0..@memory.size { not (old self).is_safe_place(tenant, at, size) }
   }
+
+  claim if succeeds { (old self).is_safe_place(tenant, result, rounded) }
+  claim if @is_tenant(tenant)
+      and size > 0
+      and any at in 0..@memory.size { (old self).is_in_own_rows(tenant, at, size) } {
+    succeeds and (old self).is_in_own_rows(tenant, result, rounded)
+  }
+
+  // The block is now the tenant's. No other byte changes hands, or changes.
+  claim if succeeds { @has_block(tenant, result, rounded) }
 
   claim if succeeds {
     is_handed_over(old self, self, result, rounded, :tenant(tenant))
@@ -148,11 +165,21 @@ pub fn Allocator.allocate(edit self, tenant: Int, size: Int) -> Int fails Refusa
   if size > @memory.size { fail :no_room }
 
   cells = size.ceil_div(cell_bytes)
+  proof places_are_in_cells(old self, tenant, size)
+  proof places_are_in_cells(old self, tenant, rounded)
   start =
     search.find_place(@books, edit @memory[..@bookkeeping_bytes], owner, cells) else fail :no_room
   block = Span { start, end: start + cells }
+  spec searched = @memory[..@bookkeeping_bytes]
   proof bookkeeping.ready_books_have_trees(@books, @memory[..@bookkeeping_bytes])
   @books.add_block(edit @memory[..@bookkeeping_bytes], owner, block)
+  proof search.adding_hides_nothing(@books, searched, @memory[..@bookkeeping_bytes], owner, block)
+  proof usages.added_block_was_safe(
+    (old self).usage(),
+    @books.ledger(@memory[..@bookkeeping_bytes]).usage,
+    owner,
+    block,
+  )
   proof usages.adding_keeps_usage(
     (old self).usage(),
     @books.ledger(@memory[..@bookkeeping_bytes]).usage,
@@ -190,12 +217,7 @@ pub fn Allocator.free(edit self, tenant: Int, offset: Int) fails Refusal {
   block = @find_block(owner, offset) else fail :not_a_block
   @memory[offset..block.end * cell_bytes].fill(0)
   prove @memory[..@bookkeeping_bytes] == (old self).tables()
-  if @books.remove_block(edit @memory[..@bookkeeping_bytes], owner, block) {
-    search.note_released_rows(@books, edit @memory[..@bookkeeping_bytes], block)
-  } else {
-    search.note_freed_cells(@books, edit @memory[..@bookkeeping_bytes], owner, block)
-  }
-
+  search.remove_block(@books, edit @memory[..@bookkeeping_bytes], owner, block)
   proof usages.removing_keeps_usage(
     (old self).usage(),
     @books.ledger(@memory[..@bookkeeping_bytes]).usage,

@@ -80,6 +80,24 @@ pub spec fn Allocator.is_safe_byte(self, holder: Holder, at: Int) -> Bool {
   }
 }
 
+// A block could start at an offset, and would overlap no other and be a safe distance from others'.
+pub spec fn Allocator.is_safe_place(self, tenant: Int, offset: Int, size: Int) -> Bool {
+  opaque
+
+  offset % cell_bytes == 0 and @is_free(offset, size) and @is_safe_range(tenant, offset, size)
+}
+
+// A block could start at an offset, and would be all in rows that already have its tenant's data.
+pub spec fn Allocator.is_in_own_rows(self, tenant: Int, offset: Int, size: Int) -> Bool {
+  opaque
+
+  claim not result or (0 <= offset and offset + size <= @memory.size)
+
+  offset % cell_bytes == 0 and @is_free(offset, size) and every at in offset..offset + size {
+    @has_data_of(:tenant(tenant), @device.bank_of(at), @device.row_of(at))
+  }
+}
+
 pub spec fn Allocator.is_in_row(self, at: Int, bank: Int, row: Int) -> Bool {
   @device.bank_of(at) == bank and @device.row_of(at) == row
 }

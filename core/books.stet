@@ -85,8 +85,19 @@ pub spec fn is_indexed(owner_map: OwnerMap, bands: BandMap, slots: holding_table
     }
 }
 
+pub spec fn Ledger.is_consistent(self) -> Bool {
+  rows = @usage.device.rows
+  @usage.is_valid()
+    and @is_in_step()
+    and @usage.owners.rows == rows
+    and @usage.owners.banks == @usage.device.banks
+    and @bands.rows == rows
+    and @holdings.slots.bands == rows
+    and @usage.distance >= 0
+}
+
 pub spec fn Books.is_valid(self, memory: [u8]) -> Bool {
-  @end <= memory.size and @ledger(memory).usage.is_valid() and @ledger(memory).is_in_step()
+  @end <= memory.size and @ledger(memory).is_consistent()
 }
 
 // The tree of openings is the only one in its forest, and has a node for every band.

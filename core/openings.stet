@@ -41,7 +41,7 @@ pub spec fn is_searched(books: Books, before: [u8], after: [u8]) -> Bool {
     and hide_nothing(now.usage, now.openings)
 }
 
-spec fn may_search(books: Books, memory: [u8]) -> Bool {
+pub spec fn may_search(books: Books, memory: [u8]) -> Bool {
   books.is_ready(memory) and hide_nothing(books.ledger(memory).usage, books.openings.forest(memory))
 }
 

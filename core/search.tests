@@ -82,8 +82,7 @@ test "a release is noticed by a holding at any distance from it" {
         books.add_block(edit memory, 3, leaver)
         expect find_place(books, edit memory, 1, 1 << 20) is none
 
-        expect books.remove_block(edit memory, 3, leaver)
-        note_released_rows(books, edit memory, leaver)
+        remove_block(books, edit memory, 3, leaver)
         expect_largest_is_found(books, edit memory, 1, :nearby)
       }
     }
@@ -128,11 +127,7 @@ test "remembered limits never hide a place" {
   for _ in 0..200 {
     if not blocks.is_empty() and rng.chance(0.45) {
       (owner, block) = blocks.swap_remove(rng.below(blocks.size))
-      if books.remove_block(edit memory, owner, block) {
-        note_released_rows(books, edit memory, block)
-      } else {
-        note_freed_cells(books, edit memory, owner, block)
-      }
+      remove_block(books, edit memory, owner, block)
     } else {
       owner = u32(rng.between(1, 3))
       size = 1 + rng.below(max((bands * 20) >> rng.below(9), 1))

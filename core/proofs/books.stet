@@ -268,3 +268,95 @@ pub proof fn open_rows_are_clear(ledger: Ledger, band: Int) {
   prove ledger.bands.is_valid() and is_indexed(map, ledger.bands, ledger.holdings.slots)
   prove ledger.bands.is_covered_exactly(band)
 }
+
+// An owner has a holding in each band where it has a row, and a limit only there.
+pub proof fn holding_has_rows(ledger: Ledger, owner: Owner, band: Int) {
+  spec banks = ledger.holdings.slots.banks_in(owner, band)
+
+  require ledger.is_consistent(), owner != nobody
+
+  claim every bank: Int {
+    (ledger.usage.owners.at(bank, band) == owner) == has_bit(banks, bank)
+  }
+
+  claim banks == 0
+    or (0 <= band < ledger.usage.device.rows
+      and ledger.usage.owners.at(banks.trailing_zeros(), band) == owner)
+  claim banks != 0 or every kind: Int { ledger.holdings.limit(owner, band, kind) == 0 }
+
+  prove ledger.holdings.is_valid()
+    and is_indexed(ledger.usage.owners, ledger.bands, ledger.holdings.slots)
+  holding_table.holding_is_found(ledger.holdings, owner, band)
+  if banks != 0 {
+    holding_table.node_is_a_holding(
+      ledger.holdings,
+      owner,
+      ledger.holdings.slots.holding(owner, band),
+    )
+    prove has_bit(banks, banks.trailing_zeros())
+  }
+}
+
+// A holding's limits can only rise while it keeps its rows.
+pub proof fn limits_are_kept(before: Ledger, after: Ledger, owner: Owner, band: Int) {
+  require before.is_consistent(), after.is_consistent(), owner != nobody
+  require limits_follow_rows(before.holdings, after.holdings)
+  require every bank in 0..64 {
+    before.usage.owners.at(bank, band) != owner or after.usage.owners.at(bank, band) == owner
+  }
+
+  claim every kind in 0..forests.kinds {
+    after.holdings.limit(owner, band, kind) >= before.holdings.limit(owner, band, kind)
+  }
+
+  holding_has_rows(before, owner, band)
+  holding_has_rows(after, owner, band)
+}
+
+// No place goes all the way through a band that has a block in it.
+pub proof fn crossed_band_is_empty(
+  ledger: Ledger,
+  rule: usages.Rule,
+  start: Int,
+  end: Int,
+  band: Int,
+) {
+  spec usage = ledger.usage
+
+  require ledger.is_consistent(), usage.is_place(rule, start, end), 0 <= band < usage.device.rows
+  require start <= usage.device.band_start(band), usage.device.band_start(band + 1) <= end
+
+  claim ledger.bands.held(band) == 0
+    and every bank in 0..64 { usage.owners.at(bank, band) == nobody }
+
+  prove every cell in 0..usage.device.cell_count() {
+    if usage.device.band_of(cell) == band { not usage.cells.is_used(cell) }
+  } by {
+    prove usage.is_usable(rule, cell)
+  }
+
+  prove every bank in 0..64 { usage.owners.at(bank, band) == nobody }
+  prove is_indexed(usage.owners, ledger.bands, ledger.holdings.slots)
+  held = ledger.bands.held(band)
+  prove held == 0 or has_bit(held, held.trailing_zeros())
+}
+
+// A row that's held, and isn't among an owner's, is another owner's.
+pub proof fn others_rows_are_held(ledger: Ledger, owner: Owner, band: Int) {
+  spec held = ledger.bands.held(band)
+  spec owned = ledger.holdings.slots.banks_in(owner, band)
+
+  require ledger.is_consistent(), owner != nobody, 0 <= band < ledger.usage.device.rows
+
+  claim ledger.holdings.slots.is_tidy()
+  claim every bank in 0..64 {
+    has_bit(~held | owned, bank) == may_be_near(owner, ledger.usage.owners.at(bank, band))
+  }
+
+  prove ledger.holdings.is_valid()
+    and is_indexed(ledger.usage.owners, ledger.bands, ledger.holdings.slots)
+  holding_has_rows(ledger, owner, band)
+  prove every bank in 0..64 {
+    has_bit(~held | owned, bank) == (not has_bit(held, bank) or has_bit(owned, bank))
+  } by bits
+}
