@@ -93,6 +93,10 @@ pub fn prepare(books: Books, edit memory: [u8]) {
 pub fn start_territory(books: Books, edit memory: [u8], rows_held: Int, size: Int) -> Int? {
   proved require may_search(books, memory) and size > 0
   claim is_searched(books, old memory, memory)
+  claim if result is some(start) {
+    books.ledger(old memory).usage.is_place(:open, start, start + size)
+  }
+
   claim if result is none {
     every start in 0..books.cells.count {
       not books.ledger(memory).usage.is_place(:open, start, start + size)
@@ -115,8 +119,11 @@ pub fn start_territory(books: Books, edit memory: [u8], rows_held: Int, size: In
 
 // Does the same within one bank, for a small tenant whose block needs only one.
 pub fn start_column(books: Books, edit memory: [u8], rows_held: Int, size: Int) -> Int? {
-  proved require may_search(books, memory)
+  proved require may_search(books, memory) and size > 0 and rows_held >= 0
   claim is_searched(books, old memory, memory)
+  claim if result is some(start) {
+    books.ledger(old memory).usage.is_place(:open, start, start + size)
+  }
 
   if size * cell_bytes > books.device.stripe_bytes { return none }
 
@@ -130,7 +137,10 @@ pub fn start_column(books: Books, edit memory: [u8], rows_held: Int, size: Int) 
     var tallest = 0
     for bank in 0..books.device.banks {
       column = column_through(books, memory, bank, band, height)
-      if column.size() == height { return first_cell_in(books, memory, bank, column.last) }
+      if column.size() == height {
+        return first_place_in(books, memory, bank, column.last, size)
+      }
+
       tallest = max(tallest, column.size())
     }
 
@@ -152,6 +162,13 @@ pub fn start_column(books: Books, edit memory: [u8], rows_held: Int, size: Int) 
 
 // Returns the lowest column of at most some height that goes through a band. It may be empty.
 fn column_through(books: Books, memory: [u8], bank: Int, band: Int, height: Int) -> BandRange {
+  claim if books.is_valid(memory)
+      and 0 <= bank < books.device.banks
+      and result.first <= result.last {
+    0 <= result.last < books.device.rows
+      and books.ledger(memory).usage.allows(:open, bank, result.last)
+  }
+
   if not is_open(books, memory, bank, band) { return BandRange { first: band, last: band - 1 } }
   var column = BandRange { first: band, last: band }
   while column.size() < height and is_open(books, memory, bank, column.first - 1) {
@@ -166,17 +183,31 @@ fn column_through(books: Books, memory: [u8], bank: Int, band: Int, height: Int)
 }
 
 fn is_open(books: Books, memory: [u8], bank: Int, band: Int) -> Bool {
+  claim if result and books.is_valid(memory) and 0 <= bank < books.device.banks {
+    books.ledger(memory).usage.allows(:open, bank, band)
+  }
+
   0 <= band < books.bands.count and ((open_banks(books, memory, band) >> bank) & 1) == 1
 }
 
-fn first_cell_in(books: Books, memory: [u8], bank: Int, band: Int) -> Int {
-  require 0 <= bank < books.device.banks, 0 <= band < books.bands.count
-  proved require books.is_valid(memory)
+fn first_place_in(books: Books, memory: [u8], bank: Int, band: Int, size: Int) -> Int {
+  spec usage = books.ledger(memory).usage
+
+  proved require books.is_valid(memory) and size > 0 and 0 <= bank < books.device.banks
+  proved require 0 <= band < books.device.rows and usage.allows(:open, bank, band)
+  claim usage.is_place(:open, result, result + size)
 
   banks = u64(1) << bank
-  rule: ProofOnly<Rule> = proof_only(:listed(range_list(0, books.device.rows).map(_ => banks)))
-  :fits_at(start) =
-    scan_band(books, memory, band, 1, _ => banks, rule) else panic("an open row is empty")
+  prove every other in 0..64 { has_bit(banks, other) == (other == bank) }
+  rule: ProofOnly<Rule> = proof_only(
+    :listed(range_list(0, books.device.rows).map(at => if at == band { banks } else { 0 }))
+  )
+  scan = scan_band(books, memory, band, size, at => if at == band { banks } else { 0 }, rule)
+  :fits_at(start) = scan else panic("an open row has room for a stripe")
+  prove every cell in start..start + size { usage.is_usable(:open, cell) } by {
+    prove usage.is_usable(rule, cell)
+  }
+
   start
 }
 
@@ -186,6 +217,10 @@ fn find_open(books: Books, edit memory: [u8], size: Int) -> Int? {
 
   proved require may_search(books, memory) and size > 0
   claim is_searched(books, old memory, memory)
+  claim if result is some(start) {
+    books.ledger(old memory).usage.is_place(:open, start, start + size)
+  }
+
   claim if result is none {
     every start in 0..books.cells.count { not usage.is_place(:open, start, start + size) }
   }
