@@ -38,7 +38,7 @@ pub spec fn Allocator.is_free(self, offset: Int, size: Int) -> Bool {
 }
 
 // One range of bytes has a new holder. Every other byte has the same one, and every block that
-// starts outside the range is as it was.
+// starts outside the range is as it was, and so is the setup.
 pub spec fn is_handed_over(
   before: Allocator,
   after: Allocator,
@@ -46,9 +46,13 @@ pub spec fn is_handed_over(
   size: Int,
   holder: Holder,
 ) -> Bool {
-  (every at in 0..before.memory.size {
-    after.holder(at) == if offset <= at < offset + size { holder } else { before.holder(at) }
-  })
+  after.device == before.device
+    and after.distance == before.distance
+    and after.tenants == before.tenants
+    and after.bookkeeping_bytes == before.bookkeeping_bytes
+    and (every at in 0..before.memory.size {
+      after.holder(at) == if offset <= at < offset + size { holder } else { before.holder(at) }
+    })
     and every tenant in 0..before.tenants {
       every start in 0..before.memory.size {
         every length in 0..before.memory.size + 1 {

@@ -52,6 +52,19 @@ BadDevice is Shown {
 
 // Describes a device with one mask for each bit of a bank's number, starting with the lowest.
 pub fn Device.new(rows: Int, row_bytes: Int, bank_masks: [u64]) -> Device fails BadDevice {
+  claim if succeeds {
+    result.rows == rows and result.row_bytes == row_bytes and result.banks == 1 << bank_masks.size
+  }
+
+  // Each bit of an offset's bank is the parity of the offset's bits under one mask.
+  claim if succeeds {
+    every offset: u64 {
+      every bit, mask in bank_masks {
+        has_bit(result.bank_of(offset), bit) == ((offset & mask).count_ones() % 2 == 1)
+      }
+    }
+  }
+
   if bank_masks.size > max_bank_bits { fail :banks }
   banks = 1 << bank_masks.size
   if not (1 <= rows <= max_total_rows / banks) { fail :rows }
@@ -63,7 +76,9 @@ pub fn Device.new(rows: Int, row_bytes: Int, bank_masks: [u64]) -> Device fails 
   var masks = [u64(0); max_bank_bits]
   masks[..bank_masks.size].copy_from(bank_masks)
   stripe_bytes = bank_masks.map(mask => 1 << mask.trailing_zeros()).min() else row_bytes
-  Device { banks, rows, row_bytes, stripe_bytes, bank_masks: masks }
+  device = Device { banks, rows, row_bytes, stripe_bytes, bank_masks: masks }
+  proof banks_follow_masks(device)
+  device
 }
 
 // Describes a device that moves to another bank every stripe_bytes, and takes the banks in an order

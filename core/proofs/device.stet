@@ -10,6 +10,37 @@ proof fn only_real_banks(device: Device, offset: u64, bits: Int) {
   }
 }
 
+proof fn banks_follow_masks(device: Device) {
+  claim every offset: u64 {
+    every bit in 0..max_bank_bits {
+      has_bit(device.bank_of(offset), bit)
+        == ((offset & device.bank_masks[bit]).count_ones() % 2 == 1)
+    }
+  } by {
+    low_bits_follow_masks(device, offset, max_bank_bits, bit)
+  }
+}
+
+proof fn low_bits_follow_masks(device: Device, offset: u64, bits: Int, bit: Int) {
+  require 0 <= bit < bits <= max_bank_bits
+  claim has_bit(device.low_bank_bits(offset, bits), bit)
+    == (parity(offset & device.bank_masks[bit]) == 1)
+
+  next_bit_is_set(
+    device.low_bank_bits(offset, bits - 1),
+    parity(offset & device.bank_masks[bits - 1]),
+    bits - 1,
+    bit,
+  )
+  if bit < bits - 1 { low_bits_follow_masks(device, offset, bits - 1, bit) }
+}
+
+proof fn next_bit_is_set(low: u8, next: u8, top: Int, bit: Int) {
+  require 0 <= bit <= top < max_bank_bits, low < 1 << top, next <= 1
+  claim has_bit(low | (next <<% top), bit)
+    == if bit == top { next == 1 } else { has_bit(low, bit) } by bits
+}
+
 proof fn parities_combine(a: u64, b: u64, mask: u64) {
   claim parity((a ^ b) & mask) == parity(a & mask) ^ parity(b & mask) by bits
 }
