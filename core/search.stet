@@ -286,6 +286,26 @@ fn safe_banks(books: Books, memory: [u8], owner: Owner, band: Int) -> Banks {
   banks
 }
 
+// Adds a block. A holding that gains a row forgets its limits, so no others need to be raised.
+pub fn add_block(books: Books, edit memory: [u8], owner: Owner, block: Span) {
+  spec before = books.ledger(old memory).usage
+
+  proved require is_searchable(books, memory) and nobody < owner < books.holdings.trees.count
+  claim is_searchable(books, memory) and is_added(before, books.ledger(memory).usage, owner, block)
+  claim books.ledger(memory).usage.has_block(owner, block.start, block.end)
+    and usages.are_other_blocks_kept(before, books.ledger(memory).usage, block)
+  claim every cell: Int {
+    books.ledger(memory).usage.holder(cell)
+      == if block.has(cell) { owner } else { before.holder(cell) }
+  }
+
+  proof ready_books_have_trees(books, memory)
+  books.add_block(edit memory, owner, block)
+  proof adding_hides_nothing(books, old memory, memory, owner, block)
+  proof usages.adding_keeps_usage(before, books.ledger(memory).usage, owner, block)
+  proof usages.adding_keeps_blocks(before, books.ledger(memory).usage, owner, block)
+}
+
 // Removes a block, and raises the limits on the places that this makes.
 pub fn remove_block(books: Books, edit memory: [u8], owner: Owner, block: Span) {
   spec before = books.ledger(old memory)

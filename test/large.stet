@@ -1,0 +1,52 @@
+// No claim rules out a panic, and the other tests' devices are small. So this fills and empties
+// devices at the far ends of what Device.new takes, where a count or a limit could overflow.
+
+import guardrows { Allocator, Device }
+import random
+
+const mib = 1 << 20
+
+data Block { tenant: Int, offset: Int, size: Int }
+
+fn fill_and_empty(device: Device, distance: Int, tenants: Int) {
+  var heap = Allocator.new(device, distance, tenants), rng = random.new(1), blocks = List<Block>()
+  guards_at_first = heap.guard_bytes()
+
+  // The blocks get smaller whenever they no longer fit, and a third of them are freed on the way.
+  var largest = device.size() / 8
+  while largest >= device.size() >> 14 {
+    (tenant, size) = (rng.below(tenants), rng.between(largest / 2, largest))
+    offset = heap.allocate(tenant, size) catch :no_room {
+      largest /= 2
+      continue
+    }
+
+    blocks.push(Block { tenant, offset, size })
+    if rng.below(3) == 0 {
+      gone = blocks.swap_remove(rng.below(blocks.size))
+      heap.free(gone.tenant, gone.offset)
+    }
+  }
+
+  if blocks.sum(block => block.size) < device.size() / 8 { panic("the device is nearly empty") }
+  for block in blocks {
+    if not heap.is_safe(block.tenant, block.offset, block.size) { panic("a block isn't safe") }
+    heap.free(block.tenant, block.offset)
+  }
+
+  if heap.guard_bytes() != guards_at_first { panic("some guards weren't reclaimed") }
+}
+
+fn main() {
+  // The largest rows.
+  fill_and_empty(Device.striped(2, 12, 16 * mib, 64), distance: 1, tenants: 3)
+
+  // The most banks, with a million small rows.
+  fill_and_empty(Device.striped(64, 1 << 14, 256, 64), distance: 2, tenants: 100)
+
+  // Many bands, and a long distance.
+  fill_and_empty(Device.striped(1, 1 << 14, 4096, 4096), distance: 40, tenants: 20)
+
+  // A million tenants.
+  fill_and_empty(Device.striped(16, 1024, 8192, 256), distance: 0, tenants: 1_000_000)
+}
