@@ -151,7 +151,6 @@ pub proof fn blocks_do_not_overlap(
     or other_offset + other_size <= offset
     or (offset == other_offset and tenant == other_tenant)
 
-  bookkeeping.ready_books_have_trees(heap.books, heap.tables())
   usages.block_has_one_owner(heap.usage(), bookkeeper, 0, heap.bookkeeping_bytes / cell_bytes)
   usages.block_has_one_owner(
     heap.usage(),
@@ -175,7 +174,6 @@ pub proof fn only_own_blocks_are_lent(heap: Allocator, tenant: Int, offset: Int)
 pub proof fn bookkeeping_is_a_tenant(heap: Allocator) {
   claim every at in 0..heap.bookkeeping_bytes { heap.holder(at) == :bookkeeping }
 
-  bookkeeping.ready_books_have_trees(heap.books, heap.tables())
   usages.block_has_one_owner(heap.usage(), bookkeeper, 0, heap.bookkeeping_bytes / cell_bytes)
 }
 

@@ -95,7 +95,6 @@ pub fn Cells.new(edit layout: Layout, device: Device) -> Cells {
   bytes = count / 64 * entry_bytes
   at = layout.reserve(bytes)
   proof mapping.band_is_a_power(device)
-  proof unfold device.band_cells()
   Cells {
     at,
     end: at + bytes,
@@ -108,7 +107,6 @@ pub fn Cells.new(edit layout: Layout, device: Device) -> Cells {
 pub fn Cells.band_of(self, cell: Int) -> Int {
   claim result == @stripes.device.band_of(cell)
 
-  proof unfold @stripes.device.band_of(cell)
   cell >> @band_shift
 }
 
@@ -116,8 +114,6 @@ pub fn Cells.of_band(self, band: Int) -> Span {
   claim result.start == @stripes.device.band_start(band)
   claim result.end == @stripes.device.band_start(band + 1)
 
-  proof unfold @stripes.device.band_start(band)
-  proof unfold @stripes.device.band_start(band + 1)
   Span { start: band << @band_shift, end: (band + 1) << @band_shift }
 }
 
@@ -185,11 +181,6 @@ fn Cells.flip(self, edit memory: [u8], block: Span) {
   first = block.start >> 6
   @set_starts(edit memory, first, @starts(memory, first) ^ bit_of(block.start))
   for word in first..(block.end + 63) >> 6 {
-    invariant only_changed(old memory, memory, @at, @end)
-    invariant every cell: Int {
-      @map(memory).is_start(cell) == (before.is_start(cell) != (cell == block.start))
-    }
-
     invariant every cell: Int {
       @map(memory).is_used(cell) == (before.is_used(cell) != (block.has(cell) and cell < word * 64))
     }
@@ -246,7 +237,6 @@ pub fn Cells.block_at(self, memory: [u8], start: Int) -> Span? {
 
   var after_start = (all_cells <<% (start & 63)) <<% 1
   for word in start >> 6..@count >> 6 {
-    invariant every k in 0..64 { has_bit(after_start, k) == (word * 64 + k > start) }
     invariant every cell in start + 1..word * 64 { @map(memory).continues(cell) }
 
     stops = (@starts(memory, word) | ~@used(memory, word)) & after_start

@@ -346,7 +346,6 @@ fn Holdings.add(self, edit memory: [u8], owner: Owner, band: Int) -> Int {
 
   slot = (~@filled(memory, band)).trailing_zeros()
   if slot >= 1 << @bank_bits { panic("a band has a slot for each of its rows") }
-  prove not has_bit(before.slots.filled(band), slot)
   holding = @numbered(band, slot)
   @store_owner(edit memory, holding, owner)
   @toggle_slot(edit memory, holding)
@@ -364,8 +363,6 @@ fn Holdings.numbered(self, band: Int, slot: Int) -> Int {
     0 <= result < @trees.nodes
       and band_of(@bank_bits, result) == band
       and slot_of(@bank_bits, result) == slot
-  } by {
-    cases @bank_bits
   }
 
   (band << @bank_bits) + slot
@@ -438,7 +435,7 @@ fn Holdings.toggle_slot(self, edit memory: [u8], holding: Int) {
 
   band = @band(holding)
   slot = holding - (band << @bank_bits)
-  prove 0 <= band < @bands and slot == slot_of(@bank_bits, holding) by { cases @bank_bits }
+  prove 0 <= band < @bands and slot == slot_of(@bank_bits, holding)
   filled = @filled(memory, band) ^ (u64(1) << slot)
   prove every bit in 0..64 {
     has_bit(filled, bit) == (has_bit(before.filled(band), bit) != (bit == slot))

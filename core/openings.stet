@@ -107,7 +107,6 @@ pub fn start_territory(books: Books, edit memory: [u8], rows_held: Int, size: In
   var spare_bands = growth_room * (rows_held / books.device.banks)
   while spare_bands > 0 {
     decreases spare_bands
-    invariant is_searched(books, old memory, memory)
 
     spare = spare_bands * books.cells.of_band(0).size()
     if find_open(books, edit memory, spare + size) is some(start) { return start + spare }
@@ -127,13 +126,10 @@ pub fn start_column(books: Books, edit memory: [u8], rows_held: Int, size: Int) 
 
   if size * cell_bytes > books.device.stripe_bytes { return none }
 
-  proof ready_books_have_trees(books, memory)
   height = growth_room * rows_held + 1
   while books.openings.first_fit(memory, open_tree, open_column, height, 0) is some(band) {
     invariant is_searched(books, old memory, memory)
-    invariant books.end <= memory.size and books.openings.forest(memory).is_valid()
 
-    proof ready_books_have_trees(books, memory)
     var tallest = 0
     for bank in 0..books.device.banks {
       column = column_through(books, memory, bank, band, height)
@@ -277,7 +273,6 @@ fn open_banks(books: Books, memory: [u8], band: Int) -> Banks {
 
   proof if books.is_valid(memory) and 0 <= band < books.device.rows {
     bookkeeping.open_rows_are_clear(books.ledger(memory), band)
-    stripes.sets_combine(books.cells.stripes.all_banks, books.bands.map(memory).covered(band))
   }
 
   books.cells.stripes.all_banks & ~books.bands.covered(memory, band)
@@ -298,8 +293,6 @@ pub fn note_opened(books: Books, edit memory: [u8], range: BandRange) {
   // Any new column goes through one of those rows, so it's enough to find it there.
   for band in range.first..range.last + 1 {
     invariant are_forgotten(books.openings.forest(old memory), books.openings.forest(memory), 0, -1)
-    invariant books.differ_in_limits(old memory, memory)
-    invariant books.holdings.map(memory) == books.holdings.map(old memory)
 
     proof ready_books_have_trees(books, memory)
     spec last = memory
@@ -317,7 +310,6 @@ pub fn note_opened(books: Books, edit memory: [u8], range: BandRange) {
       band - 1,
     )
     invariant books.differ_in_limits(old memory, memory)
-    invariant books.holdings.map(memory) == books.holdings.map(old memory)
 
     proof ready_books_have_trees(books, memory)
     spec last = memory

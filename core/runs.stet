@@ -255,9 +255,6 @@ pub fn limit_for(books: Books, longest_run: Int) -> Int {
   claim result == unknown
     or (result == longest_run and longest_run < longest_remembered * books.device.band_cells())
 
-  proof mapping.bands_have_their_sizes(books.device, 0, longest_remembered)
-  proof unfold books.device.band_start(0)
-  proof mapping.band_has_its_cells(books.device, longest_run, longest_remembered)
   if books.cells.band_of(longest_run) < longest_remembered { longest_run } else { unknown }
 }
 

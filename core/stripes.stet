@@ -99,10 +99,6 @@ fn byte_table(device: Device) -> [[u8; 256]; word_number_bytes] {
 
   var entries = [[u8(0); 256]; word_number_bytes]
   for position in 0..word_number_bytes {
-    invariant every done in 0..position {
-      every byte in 0..256 { entries[done][byte] == bank_of_byte(device, done, byte) }
-    }
-
     var banks = [u8(0); 256]
     for byte in 0..256 {
       invariant every done in 0..byte { banks[done] == bank_of_byte(device, position, done) }
@@ -194,8 +190,11 @@ pub fn Stripes.banks_of(self, word: Int, cells: u64) -> Banks {
           and not has_bit(@cells_of_lane[lane], cell))
     }
 
+    // This keeps the shift in range.
+    prove 0 <= lane < 64
+    prove 0 <= lane ^ first < 64 by bits
     prove every bank in 0..64 {
-      has_bit(banks | (u64(1) << (lane ^ first)), bank)
+      has_bit(banks | (u64(1) <<% (lane ^ first)), bank)
         == (has_bit(banks, bank) or bank == lane ^ first)
     }
 

@@ -146,7 +146,6 @@ pub fn Trees.first_fit(self, memory: [u8], tree: Int, kind: Kind, cells: Int, fr
 
   needed = min(cells, unknown)
   spec goal = Goal { tree, kind, needed, from }
-  proof is_linked_if_ordered(forest)
   proof search_starts(forest, goal)
   var at = @root(memory, tree), fallback = no_link
   loop {
@@ -156,10 +155,6 @@ pub fn Trees.first_fit(self, memory: [u8], tree: Int, kind: Kind, cells: Int, fr
 
     // The fallback is the last node passed on its left that has a fit in itself or on its right.
     while @get(memory, at, highest + kind) >= needed {
-      invariant forest.is_on_course(goal, at, fallback)
-        and 0 <= at <= @nodes
-        and 0 <= fallback <= @nodes
-
       proof search_goes_down(forest, goal, at, fallback)
       higher = @get(memory, at, right)
       if at <= from {
@@ -195,7 +190,6 @@ pub fn Trees.raise_limit(self, edit memory: [u8], node: Int, kind: Kind, cells: 
   @set(edit memory, at, limits + kind, cells)
   spec raised = @forest(memory)
   while at != no_link and @get(memory, at, highest + kind) < cells {
-    invariant only_changed(old memory, memory, @at, @end) and 0 <= at <= @nodes
     invariant differ_in_highest(raised, @forest(memory))
       and @forest(memory).is_summed_except(at, kind)
     invariant at == no_link
@@ -240,7 +234,6 @@ pub fn Trees.forget_limits(self, edit memory: [u8], node: Int) {
     and are_limits_set(before, @forest(memory), node, unknown)
 
   for kind in 0..kinds {
-    invariant only_changed(old memory, memory, @at, @end)
     invariant are_first_limits_set(before, @forest(memory), node, kind, unknown)
 
     @raise_limit(edit memory, node, kind, unknown)
@@ -275,7 +268,6 @@ pub fn Trees.insert(self, edit memory: [u8], tree: Int, node: Int) {
   while above != no_link and priority(link) > priority(above) {
     invariant only_changed(old memory, memory, @at, @end)
       and is_rearranged(attached, @forest(memory))
-    invariant above == @forest(memory).get(link, parent)
 
     @rotate_up(edit memory, tree, link)
     above = @get(memory, link, parent)
@@ -295,7 +287,6 @@ pub fn Trees.remove(self, edit memory: [u8], tree: Int, node: Int) {
   link = node + 1
   proof is_linked_if_ordered(before)
   for kind in 0..kinds {
-    invariant only_changed(old memory, memory, @at, @end)
     invariant are_first_limits_set(before, @forest(memory), node, kind, 0)
 
     @set_limit(edit memory, node, kind, 0)
@@ -330,7 +321,6 @@ fn Trees.rotate_up(self, edit memory: [u8], tree: Int, link: Int) {
   proved require before.get(link, parent) != no_link
   claim only_changed(old memory, memory, @at, @end) and is_rearranged(before, @forest(memory))
 
-  proof is_linked_if_ordered(before)
   proof may_rotate(before, tree, link)
   above = @get(memory, link, parent)
   top = @get(memory, above, parent)
@@ -339,7 +329,6 @@ fn Trees.rotate_up(self, edit memory: [u8], tree: Int, link: Int) {
   @attach(edit memory, tree, link, inner, above)
   @attach(edit memory, tree, top, side_for(link, top), link)
   for kind in 0..kinds {
-    invariant only_changed(old memory, memory, @at, @end)
     invariant is_rotated(before, @forest(memory), tree, link)
     invariant are_resummed(before, @forest(memory), link, above, kind)
 

@@ -177,7 +177,6 @@ proof fn toggling_catches_up(
 
   claim after.is_in_step() and limits_follow_rows(before.holdings, after.holdings)
 
-  bank_sets.sets_combine(before.bands.held(band), banks)
   bank_sets.sets_combine(before.holdings.slots.banks_in(owner, band), banks)
   prove is_indexed(was, before.bands, before.holdings.slots)
   prove is_indexed(now, after.bands, after.holdings.slots)
@@ -198,7 +197,6 @@ pub proof fn ready_books_have_trees(books: Books, memory: [u8]) {
   claim every band in 0..books.device.rows { ledger.openings.is_member(band) }
 
   forests.members_are_nodes(ledger.openings)
-  prove ledger.holdings.is_valid()
   prove every band in 0..books.device.rows { ledger.openings.is_member(band) } by {
     prove ledger.openings.has(open_tree, band)
   }
@@ -233,7 +231,6 @@ pub proof fn holding_limit_was_set(
   claim books.differ_in_limits(before, after) and now.openings == was.openings
   claim holding_table.is_limit_set(was.holdings, now.holdings, owner, band, kind, cells)
 
-  ready_books_have_trees(books, before)
   other_tables_are_kept(books, before, after, books.holdings.trees.at, books.holdings.trees.end)
   holding_table.limit_was_set(was.holdings, now.holdings, owner, band, kind, cells)
   holdings_were_searched(books, before, after)
@@ -266,7 +263,6 @@ pub proof fn open_rows_are_clear(ledger: Ledger, band: Int) {
   }
 
   prove ledger.bands.is_valid() and is_indexed(map, ledger.bands, ledger.holdings.slots)
-  prove ledger.bands.is_covered_exactly(band)
 }
 
 // An owner has a holding in each band where it has a row, and a limit only there.
@@ -284,8 +280,6 @@ pub proof fn holding_has_rows(ledger: Ledger, owner: Owner, band: Int) {
       and ledger.usage.owners.at(banks.trailing_zeros(), band) == owner)
   claim banks != 0 or every kind: Int { ledger.holdings.limit(owner, band, kind) == 0 }
 
-  prove ledger.holdings.is_valid()
-    and is_indexed(ledger.usage.owners, ledger.bands, ledger.holdings.slots)
   holding_table.holding_is_found(ledger.holdings, owner, band)
   if banks != 0 {
     holding_table.node_is_a_holding(
@@ -293,7 +287,6 @@ pub proof fn holding_has_rows(ledger: Ledger, owner: Owner, band: Int) {
       owner,
       ledger.holdings.slots.holding(owner, band),
     )
-    prove has_bit(banks, banks.trailing_zeros())
   }
 }
 
@@ -331,14 +324,10 @@ pub proof fn crossed_band_is_empty(
 
   prove every cell in 0..usage.device.cell_count() {
     if usage.device.band_of(cell) == band { not usage.cells.is_used(cell) }
-  } by {
-    prove usage.is_usable(rule, cell)
   }
 
   prove every bank in 0..64 { usage.owners.at(bank, band) == nobody }
   prove is_indexed(usage.owners, ledger.bands, ledger.holdings.slots)
-  held = ledger.bands.held(band)
-  prove held == 0 or has_bit(held, held.trailing_zeros())
 }
 
 // A row that's held, and isn't among an owner's, is another owner's.
@@ -352,11 +341,4 @@ pub proof fn others_rows_are_held(ledger: Ledger, owner: Owner, band: Int) {
   claim every bank in 0..64 {
     has_bit(~held | owned, bank) == may_be_near(owner, ledger.usage.owners.at(bank, band))
   }
-
-  prove ledger.holdings.is_valid()
-    and is_indexed(ledger.usage.owners, ledger.bands, ledger.holdings.slots)
-  holding_has_rows(ledger, owner, band)
-  prove every bank in 0..64 {
-    has_bit(~held | owned, bank) == (not has_bit(held, bank) or has_bit(owned, bank))
-  } by bits
 }

@@ -8,7 +8,4 @@ proof fn wraps_in_band(cells: Cells, band: Int, word: Int) {
   require 0 <= band, first <= word < first + 2 * words, word < 1 << 60
 
   claim first + (word & (words - 1)) == if word < first + words { word } else { word - words }
-
-  unfold cells.stripes.device.band_start(band)
-  cases cells.band_shift
 }

@@ -4,10 +4,7 @@ proof fn only_real_banks(device: Device, offset: u64, bits: Int) {
   require 0 <= bits <= max_bank_bits
   claim device.low_bank_bits(offset, bits) < device.banks
 
-  if bits > 0 {
-    only_real_banks(device, offset, bits - 1)
-    cases device.banks.trailing_zeros(), bits
-  }
+  if bits > 0 { only_real_banks(device, offset, bits - 1) }
 }
 
 proof fn banks_follow_masks(device: Device) {
@@ -110,27 +107,17 @@ pub proof fn band_is_a_power(device: Device) {
 pub proof fn band_has_its_cells(device: Device, cell: Int, band: Int) {
   about device.band_of(cell), device.band_start(band)
   claim (device.band_of(cell) < band) == (cell < device.band_start(band))
-
-  unfold device.band_of(cell)
-  unfold device.band_start(band)
 }
 
 pub proof fn bands_are_in_order(device: Device, low: Int, high: Int) {
   about device.band_of(low), device.band_of(high)
   claim if low <= high { device.band_of(low) <= device.band_of(high) }
-
-  band_has_its_cells(device, low, device.band_of(low))
-  band_has_its_cells(device, high, device.band_of(low))
 }
 
 pub proof fn band_is_in_device(device: Device, cell: Int) {
   about device.band_of(cell)
   claim (cell >= 0) == (device.band_of(cell) >= 0)
   claim (cell < device.cell_count()) == (device.band_of(cell) < device.rows)
-
-  unfold device.band_start(0)
-  band_has_its_cells(device, cell, 0)
-  band_has_its_cells(device, cell, device.rows)
 }
 
 pub proof fn bands_are_even(device: Device, band: Int) {
@@ -138,16 +125,9 @@ pub proof fn bands_are_even(device: Device, band: Int) {
   claim if 0 <= band < device.rows {
     0 <= device.band_start(band) and device.band_start(band + 1) <= device.cell_count()
   }
-
-  unfold device.band_start(band)
-  unfold device.band_start(band + 1)
-  unfold device.band_start(device.rows)
 }
 
 pub proof fn bands_have_their_sizes(device: Device, first: Int, end: Int) {
   claim device.band_start(end) - device.band_start(first) == (end - first) * device.band_cells()
   claim if first <= end { device.band_start(first) <= device.band_start(end) }
-
-  unfold device.band_start(first)
-  unfold device.band_start(end)
 }

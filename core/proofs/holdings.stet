@@ -66,8 +66,6 @@ proof fn slots_differ(bank_bits: Int, first: Int, second: Int) {
   claim first == second
     or band_of(bank_bits, first) != band_of(bank_bits, second)
     or slot_of(bank_bits, first) != slot_of(bank_bits, second)
-
-  cases bank_bits
 }
 
 pub proof fn same_bytes_same_slots(holdings: Holdings, before: [u8], after: [u8]) {
@@ -165,7 +163,6 @@ proof fn banks_were_set(
 
   prove before.slots.is_tidy() and are_others_kept(before, after, holding)
   prove now.has_no_twins()
-  prove now.is_tidy()
   prove now.holding(owner, band) == if banks == 0 { -1 } else { holding }
   prove every other: Int {
     every other_band: Int {
@@ -191,9 +188,6 @@ pub proof fn holding_is_found(map: HoldingMap, owner: Int, band: Int) {
   claim every kind: Int {
     map.limit(owner, band, kind) == if holding == -1 { 0 } else { map.forest.limit(holding, kind) }
   }
-
-  forests.members_are_nodes(map.forest)
-  prove holding == -1 or map.forest.has(owner, holding)
 }
 
 pub proof fn node_is_a_holding(map: HoldingMap, owner: Int, holding: Int) {
@@ -207,7 +201,6 @@ pub proof fn node_is_a_holding(map: HoldingMap, owner: Int, holding: Int) {
   claim 0 <= band < map.slots.bands and map.slots.holding(owner, band) == holding
 
   prove map.slots.is_tidy() and map.slots.is_holding(holding, owner, band)
-  prove 0 <= band < map.slots.bands by { cases map.slots.bank_bits }
 }
 
 pub proof fn limit_was_set(

@@ -31,19 +31,6 @@ proof fn lowering_hides_nothing(
   require hide_nothing(usage, before), forests.is_limit_set(before, after, band, kind, limit)
   require kind != open_rows or limit == unknown or usage.is_band_limited(:open, band, limit)
   claim hide_nothing(usage, after)
-
-  prove every start in 0..usage.device.cell_count() {
-    every end in 0..usage.device.cell_count() + 1 {
-      if usage.is_place(:open, start, end) { is_known(usage, after, start, end) }
-    }
-  } by {
-    prove is_known(usage, before, start, end)
-    if kind == open_rows
-        and limit != unknown
-        and usage.device.band_of(start) <= band <= usage.device.band_of(end - 1) {
-      usages.place_is_limited(usage, :open, start, end, band, limit)
-    }
-  }
 }
 
 proof fn passed_bands_have_no_place(usage: Usage, forest: Forest, size: Int) {
@@ -51,13 +38,6 @@ proof fn passed_bands_have_no_place(usage: Usage, forest: Forest, size: Int) {
     every band in 0..usage.device.rows { is_passed(usage, forest, band, size) }
   claim every start in 0..usage.device.cell_count() {
     not usage.is_place(:open, start, start + size)
-  } by {
-    prove is_known(usage, forest, start, start + size)
-    prove every band in usage.device.band_of(start)..usage.device.band_of(start + size - 1) + 1 {
-      not usage.is_band_limited(:open, band, size - 1)
-    } by {
-      usages.place_is_limited(usage, :open, start, start + size, band, size - 1)
-    }
   }
 }
 
@@ -95,7 +75,6 @@ pub proof fn freeing_hides_nothing(
     after.owners == before.owners
   claim hide_nothing(after, forest)
 
-  usages.block_has_one_owner(before, owner, block.start, block.end)
   prove every cell: Int {
     if after.is_usable(:open, cell) { before.is_usable(:open, cell) }
   } by {
@@ -137,7 +116,6 @@ pub proof fn releasing_hides_nothing(
       usages.far_places_are_kept(before, after, owner, block, :open, start, end)
       prove is_known(before, was, start, end)
     } else {
-      prove low <= high
       prove now.limit(max(device.band_of(start), low), open_rows) >= unknown
     }
   }

@@ -73,11 +73,8 @@ proof fn add_byte(device: Device, word: Int, position: Int) {
     == device.bank_of(low_bytes(word, position) * 4096)
       ^ device.bank_of(byte_offset(position, byte))
 
-  prove 0 <= byte_offset(position, byte) <= word * 4096 by { cases position }
   prove u64(low_bytes(word, position) * 4096) ^ u64(byte_offset(position, byte))
-      == low_bytes(word, position + 1) * 4096 by {
-    cases position
-  }
+    == low_bytes(word, position + 1) * 4096
 
   mapping.banks_combine(
     device,

@@ -156,16 +156,6 @@ spec fn Forest.is_linked(self) -> Bool {
   }
 }
 
-proof fn shape_has_links(forest: Forest, shape: Shape, link: Int) {
-  require forest.fits(shape), 1 <= link <= forest.nodes
-  claim forest.is_linked_at(link)
-
-  prove forest.fits_at(shape, link)
-  prove every other in [forest.get(link, left), forest.get(link, right), forest.get(link, parent)] {
-    other == no_link or forest.fits_at(shape, other)
-  }
-}
-
 proof fn subtree_has_its_nodes(
   forest: Forest,
   shape: Shape,
@@ -180,9 +170,7 @@ proof fn subtree_has_its_nodes(
   claim forest.leads_to(at, place.low, place.high, link)
     == (place.low < link < place.high and shape.of(link).tree == place.tree)
 
-  unfold forest.leads_to(at, place.low, place.high, link)
   if at != no_link {
-    prove forest.fits_at(shape, at)
     subtree_has_its_nodes(
       forest,
       shape,
@@ -218,7 +206,6 @@ proof fn shape_has_members(forest: Forest, shape: Shape) {
       forest.has(tree, node) == (0 <= node < forest.nodes and shape.of(node + 1).tree == tree)
     }
   } by {
-    prove forest.fits_root(shape, tree)
     subtree_has_its_nodes(
       forest,
       shape,
@@ -238,9 +225,6 @@ proof fn is_linked_if_ordered(forest: Forest) {
     if forest.fits(shape) { forest.is_linked() }
   } by {
     shape_has_members(forest, shape)
-    prove every link in 1..forest.nodes + 1 { forest.is_linked_at(link) } by {
-      shape_has_links(forest, shape, link)
-    }
   }
 }
 
@@ -258,7 +242,6 @@ proof fn children_are_members(forest: Forest, tree: Int, link: Int) {
     if forest.fits(shape) { are_members }
   } by {
     shape_has_members(forest, shape)
-    prove forest.fits_at(shape, link)
   }
 }
 
@@ -366,16 +349,7 @@ proof fn limit_was_set(before: Forest, after: Forest, node: Int, kind: Int, cell
     if before.fits(shape) { after.is_ordered() and have_same_members(before, after) }
   } by {
     shape_has_members(before, shape)
-    prove shape.of(node + 1).tree != no_tree
-    prove every link in 1..before.nodes + 1 { after.fits_at(shape, link) } by {
-      prove before.fits_at(shape, link)
-    }
 
-    prove every tree in 0..before.trees { after.fits_root(shape, tree) } by {
-      prove before.fits_root(shape, tree)
-    }
-
-    prove after.fits(shape)
     shape_has_members(after, shape)
   }
 }
@@ -447,12 +421,6 @@ spec fn Forest.is_over(self, shape: Shape, tree: Int, link: Int, above: Int) -> 
 proof fn descent_starts(forest: Forest, tree: Int, link: Int) {
   require forest.is_valid(), 0 <= tree < forest.trees
   claim forest.is_descending(tree, link, no_link, forest.root(tree))
-
-  prove every shape: Shape {
-    if forest.fits(shape) { forest.root(tree) <= forest.nodes and forest.nodes >= 0 }
-  } by {
-    prove forest.fits_root(shape, tree)
-  }
 }
 
 proof fn descent_goes_on(forest: Forest, tree: Int, link: Int, above: Int, at: Int) {
@@ -463,13 +431,10 @@ proof fn descent_goes_on(forest: Forest, tree: Int, link: Int, above: Int, at: I
   require forest.is_descending(tree, link, above, at), at != no_link
   claim forest.is_descending(tree, link, at, forest.child(tree, at, link))
 
-  is_linked_if_ordered(forest)
   prove every shape: Shape {
     if forest.fits(shape) { forest.is_over(shape, tree, link, at) }
   } by {
     shape_has_members(forest, shape)
-    prove not forest.has(tree, link - 1)
-    prove forest.fits_root(shape, tree) and (above == no_link or forest.fits_at(shape, above))
   }
 }
 
@@ -495,23 +460,8 @@ proof fn leaf_was_added(before: Forest, after: Forest, tree: Int, link: Int, abo
     }
   } by {
     shape_has_members(before, shape)
-    prove before.fits_at(shape, link)
-    prove not before.has(shape.of(link).tree, link - 1)
-    prove shape.of(link).tree == no_tree
     leaf_fits(before, after, shape, tree, link, above)
     shape_has_members(after, shape.moved(link, before.place_under(shape, tree, above, link)))
-  }
-
-  prove before.is_loose(link) and above != link
-  prove every kind in 0..kinds { before.get(link, highest + kind) == 0 } by {
-    prove before.is_summed_at(link, kind) and before.is_summed_at(no_link, kind)
-  }
-
-  prove every other in 0..before.nodes + 1 {
-    every kind in 0..kinds { after.is_summed_at(other, kind) }
-  } by {
-    prove before.is_summed_at(other, kind) and before.is_summed_at(no_link, kind)
-    prove other == no_link or before.is_linked_at(other)
   }
 }
 
@@ -527,20 +477,10 @@ proof fn leaf_fits(before: Forest, after: Forest, shape: Shape, tree: Int, link:
   claim after.fits(shape.moved(link, before.place_under(shape, tree, above, link)))
 
   grown = shape.moved(link, before.place_under(shape, tree, above, link))
-  prove before.fits_root(shape, tree)
-    and before.fits_at(shape, link)
-    and (above == no_link or before.fits_at(shape, above))
   prove every other in 1..before.nodes + 1 { after.fits_at(grown, other) } by {
-    prove before.fits_at(shape, other)
     if shape.of(other).tree == tree and other != above {
       gaps_are_apart(before, shape, link, above, other)
     }
-
-    cases other == link, other == above
-  }
-
-  prove every other in 0..before.trees { after.fits_root(grown, other) } by {
-    prove before.fits_root(shape, other)
   }
 }
 
@@ -554,13 +494,7 @@ proof fn gaps_are_apart(forest: Forest, shape: Shape, link: Int, above: Int, oth
 
   claim not forest.is_over(shape, tree, link, other) or forest.child(tree, other, link) != no_link
 
-  prove forest.fits_root(shape, tree)
-    and forest.fits_at(shape, other)
-    and (above == no_link or forest.fits_at(shape, above))
-  if above != no_link {
-    ends_are_members(forest, shape, above)
-    ends_are_members(forest, shape, other)
-  }
+  if above != no_link { ends_are_members(forest, shape, above) }
 }
 
 // Each end of a node's place is an end of the tree, or a node above it.
@@ -576,11 +510,7 @@ proof fn ends_are_members(forest: Forest, shape: Shape, link: Int) {
     or (shape.of(place.high).tree == place.tree and shape.of(place.high).low <= place.low)
 
   above = forest.get(link, parent)
-  prove forest.fits_at(shape, link) and forest.fits_root(shape, place.tree)
-  if above != no_link {
-    prove forest.fits_at(shape, above)
-    ends_are_members(forest, shape, above)
-  }
+  if above != no_link { ends_are_members(forest, shape, above) }
 }
 
 spec fn is_detached(before: Forest, after: Forest, tree: Int, link: Int) -> Bool {
@@ -615,9 +545,6 @@ proof fn leaf_was_removed(before: Forest, after: Forest, tree: Int, link: Int) {
     and have_same_limits(before, after)
 
   is_linked_if_ordered(before)
-  prove every field in limits..highest { before.get(link, field) == 0 } by {
-    prove before.limit(link - 1, field - limits) == 0
-  }
 
   prove every shape: Shape {
     if before.fits(shape) {
@@ -627,15 +554,6 @@ proof fn leaf_was_removed(before: Forest, after: Forest, tree: Int, link: Int) {
     shape_has_members(before, shape)
     rest_fits(before, after, shape, tree, link)
     shape_has_members(after, shape.moved(link, Place { tree: no_tree, low: 0, high: 0 }))
-  }
-
-  prove every other in 0..before.nodes + 1 {
-    every kind in 0..kinds { after.is_summed_at(other, kind) }
-  } by {
-    prove before.is_summed_at(other, kind)
-      and before.is_summed_at(no_link, kind)
-      and before.is_summed_at(link, kind)
-    prove before.is_linked_at(link) and (other == no_link or before.is_linked_at(other))
   }
 }
 
@@ -648,19 +566,10 @@ proof fn rest_fits(before: Forest, after: Forest, shape: Shape, tree: Int, link:
   require is_detached(before, after, tree, link)
   claim after.fits(shape.moved(link, Place { tree: no_tree, low: 0, high: 0 }))
 
-  shrunk = shape.moved(link, Place { tree: no_tree, low: 0, high: 0 })
   above = before.get(link, parent)
   prove before.fits_root(shape, tree)
     and before.fits_at(shape, link)
     and (above == no_link or before.fits_at(shape, above))
-  prove every other in 1..before.nodes + 1 { after.fits_at(shrunk, other) } by {
-    prove before.fits_at(shape, other)
-    cases other == link, other == above
-  }
-
-  prove every other in 0..before.trees { after.fits_root(shrunk, other) } by {
-    prove before.fits_root(shape, other)
-  }
 }
 
 // Rotating.
@@ -734,7 +643,6 @@ proof fn may_rotate(forest: Forest, tree: Int, link: Int) {
   prove every shape: Shape {
     if forest.fits(shape) { forest.can_rotate(link) }
   } by {
-    shape_has_members(forest, shape)
     prove forest.fits_at(shape, link)
     prove forest.fits_at(shape, above)
     prove top == no_link or forest.fits_at(shape, top)
@@ -787,10 +695,10 @@ proof fn rotation_fits(before: Forest, after: Forest, shape: Shape, tree: Int, l
   prove (top == no_link or before.fits_at(shape, top))
     and (middle == no_link or before.fits_at(shape, middle))
   prove every other in 0..before.nodes + 1 { turned.of(other).tree == shape.of(other).tree }
-  prove after.fits_at(turned, link) by { cases link < above }
-  prove after.fits_at(turned, above) by { cases link < above }
+  prove after.fits_at(turned, link)
+  prove after.fits_at(turned, above)
   prove top == no_link or after.fits_at(turned, top) by { cases link < above, link < top }
-  prove middle == no_link or after.fits_at(turned, middle) by { cases link < above }
+  prove middle == no_link or after.fits_at(turned, middle)
   prove every other in 1..before.nodes + 1 {
     if other != link and other != above and other != top and other != middle {
       after.fits_at(turned, other)
@@ -798,11 +706,6 @@ proof fn rotation_fits(before: Forest, after: Forest, shape: Shape, tree: Int, l
   } by {
     prove before.fits_at(shape, other)
     prove every field in 0..highest { after.get(other, field) == before.get(other, field) }
-    cases link < above
-  }
-
-  prove every other in 0..before.trees { after.fits_root(turned, other) } by {
-    prove before.fits_root(shape, other)
   }
 }
 
@@ -851,12 +754,7 @@ proof fn rotation_keeps_sum(
   prove before.is_summed_at(link, kind)
     and before.is_summed_at(above, kind)
     and before.is_summed_at(other, kind)
-  prove after.is_summed_at(link, kind) and after.is_summed_at(above, kind)
-  prove after.get(link, highest + kind) == before.get(above, highest + kind) by {
-    cases link < above
-  }
-
-  prove other == no_link or before.is_linked_at(other)
+  prove after.get(link, highest + kind) == before.get(above, highest + kind)
 }
 
 // Searching.
@@ -935,10 +833,7 @@ proof fn highest_is_exact(
       shape.of(link).tree == place.tree and forest.get(link, limits + goal.kind) >= goal.needed
     }
 
-  prove forest.is_summed_at(at, goal.kind)
-
   if at != no_link {
-    prove forest.fits_at(shape, at)
     highest_is_exact(forest, shape, goal, forest.get(at, left), at, Place { ..place, high: at })
     highest_is_exact(forest, shape, goal, forest.get(at, right), at, Place { ..place, low: at })
   }
@@ -960,28 +855,11 @@ proof fn wanted_is_lowest(forest: Forest, shape: Shape, goal: Goal) {
   }
 
   shape_has_members(forest, shape)
-  prove every link in goal.from + 1..forest.nodes + 1 {
-    if shape.of(link).tree == goal.tree and forest.get(link, limits + goal.kind) >= goal.needed {
-      no_link < wanted <= link
-    }
-  } by {
-    prove forest.has(goal.tree, link - 1) and forest.limit(link - 1, goal.kind) >= goal.needed
-  }
 }
 
 proof fn search_starts(forest: Forest, goal: Goal) {
   require forest.is_searchable(goal)
   claim forest.is_on_course(goal, forest.root(goal.tree), no_link)
-
-  descent_starts(forest, goal.tree, 0)
-  prove every shape: Shape {
-    if forest.fits(shape) {
-      forest.is_heading(shape, goal, forest.root(goal.tree), no_link)
-    }
-  } by {
-    wanted_is_lowest(forest, shape, goal)
-    prove forest.fits_root(shape, goal.tree)
-  }
 }
 
 proof fn search_goes_down(forest: Forest, goal: Goal, at: Int, fallback: Int) {
@@ -997,14 +875,11 @@ proof fn search_goes_down(forest: Forest, goal: Goal, at: Int, fallback: Int) {
   claim higher <= forest.nodes and forest.is_on_course(goal, next, next_fallback)
 
   is_linked_if_ordered(forest)
-  prove forest.is_summed_at(at, goal.kind) and at != no_link
-  prove forest.is_linked_at(at)
   prove every shape: Shape {
     if forest.fits(shape) { forest.is_heading(shape, goal, next, next_fallback) }
   } by {
     wanted_is_lowest(forest, shape, goal)
     prove forest.is_heading(shape, goal, at, fallback) and forest.fits_at(shape, at)
-    prove fallback == no_link or forest.fits_at(shape, fallback)
     highest_is_exact(forest, shape, goal, higher, at, Place { ..shape.of(at), low: at })
   }
 }
@@ -1023,7 +898,6 @@ proof fn search_goes_back(forest: Forest, goal: Goal, at: Int, fallback: Int) {
   }
 
   is_linked_if_ordered(forest)
-  prove fallback == no_link or forest.is_linked_at(fallback)
   prove every shape: Shape {
     if forest.fits(shape) {
       if is_found {
@@ -1034,10 +908,8 @@ proof fn search_goes_back(forest: Forest, goal: Goal, at: Int, fallback: Int) {
     }
   } by {
     wanted_is_lowest(forest, shape, goal)
-    prove forest.is_heading(shape, goal, at, fallback)
     prove fallback == no_link or forest.fits_at(shape, fallback)
     if at != no_link {
-      prove forest.fits_at(shape, at)
       highest_is_exact(forest, shape, goal, at, forest.get(at, parent), shape.of(at))
     }
   }

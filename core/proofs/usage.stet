@@ -4,8 +4,6 @@ pub proof fn block_has_one_owner(usage: Usage, owner: Owner, start: Int, end: In
   require usage.is_valid(), usage.has_block(owner, start, end)
   claim owner != nobody
     and every cell in start..end { usage.cells.is_used(cell) and usage.row_owner(cell) == owner }
-
-  prove every cell in start..end { usage.cells.is_used(cell) and usage.row_owner(cell) == owner }
 }
 
 pub proof fn adding_keeps_usage(before: Usage, after: Usage, owner: Owner, block: Span) {
@@ -70,11 +68,6 @@ pub proof fn adding_keeps_blocks(before: Usage, after: Usage, owner: Owner, bloc
           or after.has_block(other, start, end) == before.has_block(other, start, end)
       }
     }
-  } by {
-    prove after.holder(start) == before.holder(start) or block.has(start)
-    prove after.cells.is_start(block.start) != before.cells.is_start(block.start)
-    prove not after.cells.continues(block.start) and not before.cells.continues(block.start)
-    cases start < block.start
   }
 }
 
@@ -83,7 +76,6 @@ pub proof fn removing_keeps_blocks(before: Usage, after: Usage, owner: Owner, bl
   claim are_other_blocks_kept(before, after, block)
 
   removing_keeps_usage(before, after, owner, block)
-  block_has_one_owner(before, owner, block.start, block.end)
   prove every other: Owner {
     every start in 0..before.device.cell_count() {
       every end in 0..before.device.cell_count() + 1 {
@@ -92,10 +84,7 @@ pub proof fn removing_keeps_blocks(before: Usage, after: Usage, owner: Owner, bl
       }
     }
   } by {
-    prove after.holder(start) == before.holder(start) or block.has(start)
-    prove after.cells.is_start(block.start) != before.cells.is_start(block.start)
     prove not after.cells.continues(block.start) and not before.cells.continues(block.start)
-    cases start < block.start
   }
 }
 
@@ -111,8 +100,6 @@ pub proof fn place_is_limited(
   require usage.is_place(rule, start, end), usage.is_band_limited(rule, band, most)
   require usage.device.band_of(start) <= band <= usage.device.band_of(end - 1)
   claim end - start <= most
-
-  prove start < usage.device.band_start(band + 1) and usage.device.band_start(band) < end
 }
 
 pub proof fn bands_are_limited(
@@ -127,12 +114,7 @@ pub proof fn bands_are_limited(
     longest <= most,
     0 <= first <= 1 << 30,
     0 <= to <= 1 << 56
-  claim every band in first..usage.device.band_of(to) {
-    usage.is_band_limited(rule, band, most)
-  } by {
-    mapping.bands_have_their_sizes(usage.device, first, band)
-    prove usage.device.band_start(band + 1) <= to
-  }
+  claim every band in first..usage.device.band_of(to) { usage.is_band_limited(rule, band, most) }
 }
 
 pub proof fn adding_opens_nothing(before: Usage, after: Usage, owner: Owner, block: Span) {
