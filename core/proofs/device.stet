@@ -91,6 +91,22 @@ pub proof fn cell_is_in_one_row(device: Device, offset: Int) {
   band_is_a_power(device)
   unfold device.band_of(cell)
   unfold device.band_cells()
+
+  // The prover is slow to find this for itself.
+  prove device.banks * device.row_bytes == device.band_cells() * cell_bytes
+  cell_is_in_one_band(offset, device.band_cells())
+}
+
+proof fn cell_is_in_one_band(offset: Int, band_cells: Int) {
+  spec band = offset / cell_bytes / band_cells
+
+  require offset >= 0, band_cells > 0
+
+  claim offset / (band_cells * cell_bytes) == band
+
+  // A quotient is the only number that's between these bounds.
+  prove band * band_cells <= offset / cell_bytes < band * band_cells + band_cells
+  prove band * (band_cells * cell_bytes) <= offset < (band + 1) * (band_cells * cell_bytes)
 }
 
 pub proof fn band_is_a_power(device: Device) {
