@@ -1,7 +1,7 @@
 # guardrows
 An allocator that keeps different tenants' data apart by empty memory rows. In the device that it manages, heavy use of one row can disturb the rows beside it, and consecutive addresses are scattered among banks. You give it that mapping and a distance. It hands out ordinary offsets, and leaves that many empty *guard rows* between any two tenants in a bank. Its own bookkeeping is in the device too, and is guarded like another tenant.
 
-Add it with `stet add DIR local/guardrows`, where DIR is this folder.
+Add it with `stet add DIR local/guardrows`, where DIR is this folder. A program that writes to a block has to keep the allocator's claims too. That needs no steps of yours, but your first `stet prove` takes a minute or two.
 
 ```stet
 import local/guardrows { Allocator, Device }
@@ -47,7 +47,7 @@ A device can have up to 64 banks and 2^30 rows in all. Banks and row sizes are p
 2. In new rows beside those, so that the guard just moves out. A small tenant grows along its own banks, and a larger one across all of them.
 3. In a new territory. A newcomer settles right behind someone's guard, and shares it. A tenant who was hemmed in leaves room for three times what it has, and grows down to its neighbor's guard.
 
-A row is given up with its last block, and so is any guard that only it needed. Blocks never move. core/search.stet is the place to start reading.
+A row is given up with its last block, and so is any guard that only it needed. Blocks never move. core/search.stet is the place to start reading, and `stet doc core/search.stet --code` prints it without its proofs.
 
 ## Speed and space
 `stet build bench/main.stet -o tmp/bench && tmp/bench` fills three quarters of a 1 GiB device, with the tenants in random order, and then replaces random blocks. The device has 16 banks and 8 KiB rows, the distance is 2, and the bookkeeping takes 1.3%. Freeing includes wiping.
@@ -60,21 +60,29 @@ A row is given up with its last block, and so is any guard that only it needed. 
 | 8 | 64 KiB to 1 MiB | 7 µs | 75 µs | 900 ns | 1%, 9% |
 | 2048 | 64 to 256 B | 0.5 µs | 1.8 µs | 30 ns | 36%, 35%, and the device is full at 61% |
 
-Guards cost most when there are many tenants with few rows each. On an 8 GiB device, the 64 tenants spend under 2% on them, and the 2048 spend 21%.
+Guards cost most when there are many tenants with few rows each. On an 8 GiB device, the 64 tenants spend under 2% on them, and the 2048 spend 21%. Gaining or releasing a row takes time in proportion to the square of the distance, so a distance in the hundreds is slow.
 
 ## What's proved, and what's tested
-**Proved,** about one bank's table of row owners (core/owners.stet):
-- The local check passes a row exactly when no other owner has a row within the distance.
-- Giving a row to an owner, or releasing it, changes no other row's owner, and keeps at least `distance` rows between different owners.
+**Proved,** for every device, distance and series of calls. These are about the bytes of blocks, and the banks and rows that `device.locate` gives for them.
+- **The mapping.** `locate` follows the masks and sizes that were given to `Device.new`.
+- **Separation.** Two bytes of different tenants in one bank are always more than `distance` rows apart. The bookkeeping counts as a tenant, and all of its tables are in its own bytes.
+- **A block is its tenant's alone.** It overlaps no other. `block` and `free` work exactly when that tenant has a block at that offset. No call changes another block's bytes, and a write to a block changes nothing outside it.
+- **Own rows come first.** If a block fits in rows that have its tenant's data, `allocate` puts it in those rows.
+- **A refusal means no safe place.** `allocate` fails with `:no_room` only if no multiple of 64 has enough free bytes that are all safe for the tenant. Otherwise a valid request gets such a place. A refusal changes no block, and so no row or count.
+- **Guards hold nothing.** Every byte of a guard row is 0 and in no block, and `free` wipes its block.
+- **`guard_bytes` is exact.** It's `row_bytes` for each empty row that's within the distance of a row with data, so a guard is given back as soon as nobody needs it. `row_use` is exact too.
+- **`is_safe` is exact.** It's true just when the tenant exists, the range is in the device and isn't empty, and none of its bytes is within the distance of anyone else's.
+- `allocate` and `free` take no memory from the host's heap.
 
-It's also proved that `allocate` and `free` take no memory from the host's heap.
+The claims are on the calls in guardrows.stet, and in rules.stet, which also defines their words. proved.stet has the one about writes. The lemmas are in core/proofs/.
 
-**Checked on every call.** Separation holds because each row that a tenant gains is put through the local check first. If the search ever proposed an unsafe row, `allocate` would panic. Indexes and arithmetic are also checked as they run.
+**Where the proofs stop.** They're about calls that return. It isn't proved that a call never panics, or that it ends, or how long it takes. They also take it that only this package writes the bookkeeping, which is what its guards are for.
 
-**Only tested,** against a plain version of the rules, on random devices and steps (tests/rules.tests):
-- The mapping, and finding the rows under a block or a range. Both separation and `is_safe` rely on that.
-- Blocks don't overlap, keep their contents, and can only be freed by their tenant.
-- A tenant's own rows are used first, and a block is refused only if there's no safe place.
-- Guard rows hold nothing, and `guard_bytes` is exact.
+**Checked on every call.** Indexes and arithmetic are checked as they run. So is that a band has a slot for another holding, and that an open row has room for a stripe. The search is proved to propose only free cells in safe rows, and `allocate` checks both again. Any of these would panic.
 
-Sharing guards, and how few are needed, are tested by examples. The choice of place is a heuristic, and doesn't always need the fewest guards.
+**Only tested:**
+- That calls return. tests/rules.tests holds random steps to a plain version of the rules, on random masks and distances, and test/large.stet fills devices with the largest rows, the most banks and a million tenants.
+- Which devices and setups are refused, that the accepted masks give every row `row_bytes` bytes, and which masks `Device.striped` picks.
+- Which safe place is chosen when the tenant's rows have no room: that territories grow before new ones start, that neighbors share guards, and how few guards are needed. That's a heuristic, and doesn't always need the fewest.
+
+slow/importer.sh checks that the example above can be proved by a program that imports the package. Run it after changing a claim or a proof.
