@@ -3,11 +3,12 @@
 
 import ./guardrows { Allocator, is_handed_over }
 
-// Whatever a tenant writes to a block, no byte changes hands, and none outside the block changes.
+// A block takes whatever its tenant writes. No byte changes hands, and none outside it changes.
 pub fn overwrite(edit heap: Allocator, tenant: Int, offset: Int, contents: [u8]) {
   spec size = (old heap).block_size(tenant, offset)
 
   claim is_handed_over(old heap, heap, 0, 0, :nobody)
+  claim size == 0 or heap.device_memory()[offset..offset + size] == contents
   claim every at in 0..heap.device_memory().size {
     offset <= at < offset + size or heap.device_memory()[at] == (old heap).device_memory()[at]
   }

@@ -1,3 +1,5 @@
+import random
+
 test "consecutive stripes go to different banks, in an order that changes with the row" {
   device = Device.striped(banks: 4, rows: 8, row_bytes: 1024, stripe_bytes: 256)
   expect device.size() == 32_768
@@ -15,7 +17,9 @@ test "each bit of the bank is the parity of the bits under its mask" {
 test "masks are accepted exactly when they fill every row evenly" (first: u8, second: u8) {
   masks = [u64(first) << 6, u64(second) << 6]
   var cells = [0; 4]
-  for at in 0..4096 by 64 { cells[parity(at, masks[0]) + 2 * parity(at, masks[1])] += 1 }
+  for at in 0..4096 by 64 {
+    cells[odd_bits(at, masks[0]) + 2 * odd_bits(at, masks[1])] += 1
+  }
 
   if cells != [16; 4] {
     expect Device.new(4, 1024, masks) fails :uneven_banks
@@ -28,7 +32,30 @@ test "masks are accepted exactly when they fill every row evenly" (first: u8, se
   expect bytes.size == 16 and bytes.all((_, n) => n == 1024)
 }
 
-fn parity(offset: Int, mask: u64) -> Int { (u64(offset) & mask).count_ones() % 2 }
+// No claim covers this, and both the count of guard bytes and a new column rely on it.
+test "any number of masks are accepted exactly when they're even, and keep a stripe in one row" {
+  var rng = random.new(each(0..60))
+  count = each(0..=6)
+  masks = List.filled_by(count, _ => u64(rng.below(512)) << 6)
+  band = List.filled_by(128, cell => {
+    var bank = 0
+    for bit, mask in masks { bank += odd_bits(cell * 64, mask) << bit }
+    bank
+  })
+
+  row_bytes = 8192 >> count
+  if band.any(bank => band.count(other => other == bank) * 64 != row_bytes) {
+    expect Device.new(4, row_bytes, masks) fails :uneven_banks
+    return
+  }
+
+  device = Device.new(4, row_bytes, masks)
+  for at in 0..device.size() by 64 {
+    expect device.locate(at) == device.locate(at - at % device.stripe_bytes)
+  }
+}
+
+fn odd_bits(offset: Int, mask: u64) -> Int { (u64(offset) & mask).count_ones() % 2 }
 
 test "a device that can't exist is refused, with the reason" {
   expect Device.striped(each(-1, 0, 3, 128), 8, 4096, 64) fails :banks
