@@ -1,0 +1,51 @@
+// No claim limits how long a call takes. A refusal has to search everywhere, so this times refusals
+// against the plain way to do that, which is to make the local check on every row.
+
+import guardrows { Allocator, Device }
+
+// They take up to about 5 times as long. The rest is room for a busy machine.
+const most_times_plain = 50
+
+// The best of a few times leaves out the machine's noise, and work that only the first call does.
+fn best_time<E>(work: fn() fails E) -> Duration fails E {
+  var best = 1h
+  for _ in 0..5 {
+    start = Clock.monotonic()
+    work()
+    best = min(best, Clock.monotonic() - start)
+  }
+
+  best
+}
+
+fn plain_time(device: Device, distance: Int) -> Duration {
+  heap = Allocator.new(device, distance, tenants: 1)
+  best_time(() => {
+    var safe_bands = 0
+    for offset in 0..device.size() by device.band_bytes() {
+      if heap.is_safe(0, offset, device.band_bytes()) { safe_bands += 1 }
+    }
+
+    if safe_bands == 0 { panic("an empty device has no safe rows") }
+  })
+}
+
+fn check_refusals(edit heap: Allocator, name: Str) {
+  plain = plain_time(heap.device, heap.distance)
+  for tenant in 0..heap.tenants {
+    refusal = best_time(() => {
+      _ = heap.allocate(tenant, heap.device.size()) catch :no_room { return }
+      panic("the bookkeeping's bytes were given away")
+    })
+
+    if refusal > plain * most_times_plain {
+      panic("{name}: a refusal took {refusal}, and checking every row took {plain}")
+    }
+  }
+}
+
+fn main() {
+  var heap = Allocator.new(Device.striped(16, 8192, 8192, 256), distance: 50, tenants: 1)
+  _ = heap.allocate(0, heap.device.size() / 4)
+  check_refusals(edit heap, "a quarter of 1 GiB in use")
+}
