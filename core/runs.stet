@@ -17,8 +17,18 @@ pub const longest_remembered = 32
 
 pub type Scan = fits_at(Int) | too_short(Shortfall)
 
-// The size of the longest run that touches the band, and the cell where the scan ended.
-pub data Shortfall { longest: Int, end: Int }
+// Every run that touches the cells from start to end has been measured. The longest one has
+// `longest` cells, and touches `band`.
+pub data Shortfall { start: Int, end: Int, longest: Int, band: Int }
+
+// Combines two that overlap or meet. Of two equal runs, it keeps the higher band.
+pub fn Shortfall.joined(self, other: Shortfall) -> Shortfall {
+  claim result.start == min(@start, other.start) and result.end == max(@end, other.end)
+  claim result.longest == max(@longest, other.longest)
+
+  longer = if (other.longest, other.band) > (@longest, @band) { other } else { self }
+  Shortfall { ..longer, start: min(@start, other.start), end: max(@end, other.end) }
+}
 
 // Finds the lowest place for `size` cells that touches a band.
 pub fn scan_band(
@@ -40,8 +50,9 @@ pub fn scan_band(
   claim match result {
     :fits_at(start) => usage.is_place(rule, start, start + size)
     :too_short(found) => 0 <= found.longest < size
+      and found.start <= books.device.band_start(band)
       and books.device.band_start(band + 1) <= found.end <= books.cells.count
-      and usage.is_limited(rule, books.device.band_start(band), found.end, found.longest)
+      and usage.is_limited(rule, found.start, found.end, found.longest)
   }
 
   whole = books.cells.of_band(band)
@@ -49,7 +60,9 @@ pub fn scan_band(
   proof mapping.bands_are_even(books.device, band)
   proof band_follows_rule(usage, rule, banks, band)
   proof if banks == 0 { empty_band_is_limited(usage, rule, whole.start, whole.end) }
-  if banks == 0 { return :too_short(Shortfall { longest: 0, end: whole.end }) }
+  if banks == 0 {
+    return :too_short(Shortfall { start: whole.start, end: whole.end, longest: 0, band })
+  }
 
   // `carried` is the size of the run that reaches the start of the next word.
   var carried = 0, longest = 0
@@ -57,6 +70,8 @@ pub fn scan_band(
     carried = whole.start - run_start(books, memory, whole.start, size - 1, usable, rule)
   }
 
+  from = whole.start - carried
+  prove from == whole.start or every cell in from..whole.start + 1 { usage.is_usable(rule, cell) }
   for word in whole.start >> 6..whole.end >> 6 {
     invariant 0 <= longest < size
       and 0 <= carried < size
@@ -132,14 +147,19 @@ pub fn scan_band(
 
   proof if carried == 0 {
     last_run_is_measured(usage, rule, whole.start, whole.end, whole.end, whole.end, longest)
+    first_run_is_measured(usage, rule, from, whole.start, whole.end, longest)
   }
 
-  if carried == 0 { return :too_short(Shortfall { longest, end: whole.end }) }
+  if carried == 0 {
+    return :too_short(Shortfall { start: from, end: whole.end, longest, band })
+  }
+
   start = whole.end - carried
   end = run_end(books, memory, whole.end, size - carried, usable, rule)
   if end - start >= size { return :fits_at(start) }
   proof last_run_is_measured(usage, rule, whole.start, whole.end, start, end, longest)
-  :too_short(Shortfall { longest: max(longest, end - start), end })
+  proof first_run_is_measured(usage, rule, from, whole.start, end, max(longest, end - start))
+  :too_short(Shortfall { start: from, end, longest: max(longest, end - start), band })
 }
 
 // Returns the end of the run that starts at a cell, but goes no further than `most` cells.

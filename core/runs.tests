@@ -49,6 +49,11 @@ test "scans agree with trying each cell" (seed: u32, blocks: Busyness, size: Run
         cells = List.filled_by(128, at => band * 128 + at).filter(cell => is_free[cell])
         expect lowest is none
         expect shortfall.longest == (cells.map(cell => behind[cell] + ahead[cell]).max() else 0)
+
+        // It takes in the runs that cross the band's ends, so that they needn't be measured again.
+        (low, high) = (band * 128, band * 128 + 128)
+        expect shortfall.start == if is_free[low] { low - behind[low] } else { low }
+        expect shortfall.end == if is_free[high - 1] { high + ahead[high] } else { high }
       }
     }
   }

@@ -147,3 +147,32 @@ test "remembered limits never hide a place" {
     }
   }
 }
+
+// A limit that's too high hides nothing, so no claim is about it. But it makes searches slow.
+test "what's carried from one holding to the next changes no place and no limit" {
+  var rng = random.new(each(0..40))
+  (books, empty) = empty_books(Device.striped(4, 160, 1024, 64 << rng.below(5)), rng.below(12))
+  var memory = copy empty
+  for _ in 0..1 << rng.between(2, 7) {
+    (owner, start) = (u32(rng.between(1, 2)), rng.below(books.cells.count))
+    block = Span { start, end: start + 1 }
+    if books.is_clear(memory, owner, block) and not books.cells.is_blocked(memory, start) {
+      books.add_block(edit memory, owner, block)
+    }
+  }
+
+  size = each(100, 600, 1 << 20)
+  var earlier: Shortfall? = none
+  for band in 0..160 {
+    holding = books.holdings.find(memory, 1, band) else continue
+    probe = Probe { owner: 1, holding, reach: :nearby, size }
+    alone = scan_around(books, memory, probe, none)
+    match scan_around(books, memory, probe, earlier) {
+      :fits_at(start) => expect alone == :fits_at(start)
+      :too_short(found) => {
+        expect alone is :too_short(expected) and found.longest == expected.longest
+        earlier = found
+      }
+    }
+  }
+}

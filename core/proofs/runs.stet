@@ -89,6 +89,26 @@ proof fn last_run_is_measured(
   claim usage.is_limited(rule, from, to, max(most, to - first))
 }
 
+// A place in the run that leads into a range is part of a longer one that touches the range.
+proof fn first_run_is_measured(
+  usage: Usage,
+  rule: Rule,
+  first: Int,
+  from: Int,
+  to: Int,
+  most: Int,
+) {
+  require usage.is_limited(rule, from, to, most), first <= from < to
+  require first == from or every cell in first..from + 1 { usage.is_usable(rule, cell) }
+  claim usage.is_limited(rule, first, to, most)
+
+  prove every start in 0..to {
+    every end in first + 1..from + 1 { end - start <= most or not usage.is_place(rule, start, end) }
+  } by {
+    prove not usage.is_place(rule, start, end) or usage.is_place(rule, start, from + 1)
+  }
+}
+
 proof fn empty_band_is_limited(usage: Usage, rule: Rule, from: Int, to: Int) {
   require from < to, every cell in from..to { not usage.is_usable(rule, cell) }
   claim usage.is_limited(rule, from, to, 0)

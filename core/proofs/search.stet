@@ -82,6 +82,40 @@ spec fn are_bands_limited(usage: Usage, rule: Rule, first: Int, last: Int, most:
   }
 }
 
+// A shortfall is empty, or is true of the places that a rule allows.
+spec fn is_measured(usage: Usage, rule: Rule, found: Shortfall, size: Int) -> Bool {
+  0 <= found.longest < size
+    and (found.start == found.end or usage.is_limited(rule, found.start, found.end, found.longest))
+}
+
+proof fn joining_keeps_measures(usage: Usage, rule: Rule, a: Shortfall, b: Shortfall, size: Int) {
+  require is_measured(usage, rule, a, size), is_measured(usage, rule, b, size)
+  require a.start <= a.end, b.start < b.end, a.start <= b.end, b.start <= a.end
+  claim is_measured(usage, rule, a.joined(b), size)
+}
+
+proof fn measured_bands_are_limited(
+  usage: Usage,
+  rule: Rule,
+  found: Shortfall,
+  size: Int,
+  first: Int,
+  last: Int,
+) {
+  require is_measured(usage, rule, found, size)
+  require found.start <= usage.device.band_start(max(first, 0))
+  require usage.device.band_start(min(last + 1, usage.device.rows)) <= found.end
+  claim are_bands_limited(usage, rule, first, last, found.longest)
+
+  prove every band in max(first, 0)..min(last + 1, usage.device.rows) {
+    usage.is_band_limited(rule, band, found.longest)
+  } by {
+    mapping.bands_have_their_sizes(usage.device, max(first, 0), band)
+    mapping.bands_have_their_sizes(usage.device, band + 1, min(last + 1, usage.device.rows))
+    mapping.bands_are_even(usage.device, band)
+  }
+}
+
 // No place within some reach of a holding has more than `most` cells.
 spec fn is_limited(usage: Usage, owner: Owner, home: Int, reach: Reach, most: Int) -> Bool {
   opaque
