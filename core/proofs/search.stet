@@ -109,10 +109,6 @@ proof fn measured_bands_are_limited(
 
   prove every band in max(first, 0)..min(last + 1, usage.device.rows) {
     usage.is_band_limited(rule, band, found.longest)
-  } by {
-    mapping.bands_have_their_sizes(usage.device, max(first, 0), band)
-    mapping.bands_have_their_sizes(usage.device, band + 1, min(last + 1, usage.device.rows))
-    mapping.bands_are_even(usage.device, band)
   }
 }
 
@@ -152,18 +148,6 @@ spec fn has_no_place(usage: Usage, owner: Owner, size: Int, reach: Reach) -> Boo
   }
 }
 
-proof fn band_limits_can_rise(
-  usage: Usage,
-  rule: Rule,
-  first: Int,
-  last: Int,
-  longest: Int,
-  most: Int,
-) {
-  require are_bands_limited(usage, rule, first, last, longest), longest <= most
-  claim are_bands_limited(usage, rule, first, last, most)
-}
-
 proof fn limits_can_rise(
   usage: Usage,
   owner: Owner,
@@ -174,10 +158,6 @@ proof fn limits_can_rise(
 ) {
   require is_limited(usage, owner, home, reach, longest), longest <= most
   claim is_limited(usage, owner, home, reach, most)
-
-  if reach is :own_rows {
-    band_limits_can_rise(usage, :own(owner), home, home, longest, most)
-  }
 }
 
 proof fn skipped_holdings_are_passed(
