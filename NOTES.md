@@ -4,6 +4,9 @@
 - **Is a row exactly `distance` away "within" the distance?** It's taken to be, which is the safer reading. Two tenants always have at least `distance` empty rows between them.
 - **What does the mapping look like?** The spec doesn't say. The caller gives it in the form that real memory has: each bit of the bank is the parity of some bits of the address, and the row is the address's high bits.
 - **Is an empty row a guard if only one tenant is near it?** It's counted as one, since no other tenant can have it. The tenant beside it may still grow into it, and then it's no longer a guard.
+- **Should the bookkeeping be kept apart from itself?** The spec makes it one tenant, so its rows are side by side. But any tenant can make the allocator use those rows heavily, by allocating and freeing in a loop. Guards between them would make it take `distance + 1` times as many rows.
+- **Should a tenant be limited in how much it can tie up?** It isn't, and blocks never move. With a distance of 2, a tenant who keeps 64 bytes in every fifth row shuts everyone else out of a 1 GiB device, with 1.6 MiB of blocks. A limit would have to count rows and guards, and not bytes.
+- **Should `allocate` clear a block?** It doesn't, since `free` wipes. If a guard row had been disturbed, its next tenant would see the flipped bits. Clearing would write each block twice.
 
 ## Rules that must always hold
 1. No row with my data is within the distance of a row with anyone else's in the same bank, or shared with anyone. The bookkeeping is someone else.

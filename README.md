@@ -33,7 +33,7 @@ fn main() {
 | `is_safe(tenant, offset, size)` | The local check, for a real or proposed placement. It reads the owners of `2 * distance + 1` rows for each row under the range. |
 | `row_use(bank, row)` | Says whether a row is open, a guard, the bookkeeping's or a tenant's. |
 
-A device can have up to 64 banks and 2^30 rows in all. Banks and row sizes are powers of two, a row is from 64 bytes to 16 MiB, and one row from each bank must add up to at least 4 KiB.
+A device can have up to 64 banks and 2^30 rows in all. Banks and row sizes are powers of two, a row is from 64 bytes to 16 MiB, and one row from each bank must add up to at least 4 KiB. The bookkeeping takes about 70 bytes for each row, 8 for each tenant and 0.4% of the device. So `Allocator.new` always refuses rows of 64 bytes, and it spends over half of a device with rows of 128. It takes the whole device from the host's memory, and if the host can't give that much, the program stops.
 
 `stet build demo/main.stet -o tmp/demo && tmp/demo` draws the rows as tenants come and go. Here # is the bookkeeping, and - is a guard:
 
@@ -60,7 +60,12 @@ A row is given up with its last block, and so is any guard that only it needed. 
 | 8 | 64 KiB to 1 MiB | 7 µs | 75 µs | 900 ns | 1%, 9% |
 | 2048 | 64 to 256 B | 0.5 µs | 1.8 µs | 30 ns | 36%, 35%, and the device is full at 61% |
 
-Guards cost most when there are many tenants with few rows each. On an 8 GiB device, the 64 tenants spend under 2% on them, and the 2048 spend 21%. Gaining or releasing a row takes time in proportion to the square of the distance, so a distance in the hundreds is slow.
+Guards cost most when there are many tenants with few rows each. On an 8 GiB device, the 64 tenants spend under 2% on them, and the 2048 spend 21%.
+
+Three things make calls slower than the table shows:
+- **A long distance.** Gaining or releasing a row takes time in proportion to the square of the distance. That's about 0.3 ms at a distance of 1000.
+- **Large rows.** A search reads through one row from every bank. With 16 banks and 1 MiB rows, a small block takes about 30 µs.
+- **Many long gaps.** Free gaps of 32 or more rows in every bank are measured again by each search that they're too short for. On an 8 GiB device with a thousand gaps of 2 MiB, a larger block takes about 2 ms.
 
 ## What's proved, and what's tested
 **Proved,** for every device, distance and series of calls. These are about the bytes of blocks, and the banks and rows that `device.locate` gives for them.
@@ -76,13 +81,14 @@ Guards cost most when there are many tenants with few rows each. On an 8 GiB dev
 
 The claims are on the calls in guardrows.stet, and in rules.stet, which also defines their words. proved.stet has the one about writes. The lemmas are in core/proofs/.
 
-**Where the proofs stop.** They're about calls that return. It isn't proved that a call never panics, or that it ends, or how long it takes. They also take it that only this package writes the bookkeeping, which is what its guards are for.
+**Where the proofs stop.** They're about calls that return. It isn't proved that a call never panics, or that it ends, or how long it takes. They also take it that memory changes only when this package or a block's tenant writes it. They don't cover a disturbed bit, whether in a guard row or in the bookkeeping.
 
 **Checked on every call.** Indexes and arithmetic are checked as they run. So is that a band has a slot for another holding, and that an open row has room for a stripe. The search is proved to propose only free cells in safe rows, and `allocate` checks both again. Any of these would panic.
 
 **Only tested:**
 - That calls return. tests/rules.tests holds random steps to a plain version of the rules, on random masks and distances, and test/large.stet fills devices with the largest rows, the most banks and a million tenants.
-- Which devices and setups are refused, that the accepted masks give every row `row_bytes` bytes, and which masks `Device.striped` picks.
+- That a repeated refusal costs about as much as making the local check on every row. test/search_time.stet times that on random devices, distances and layouts.
+- Which devices and setups are refused, how large the bookkeeping is, that the accepted masks give every row `row_bytes` bytes, and which masks `Device.striped` picks.
 - Which safe place is chosen when the tenant's rows have no room: that territories grow before new ones start, that neighbors share guards, and how few guards are needed. That's a heuristic, and doesn't always need the fewest.
 
 slow/importer.sh checks that the example above can be proved by a program that imports the package. Run it after changing a claim or a proof.
