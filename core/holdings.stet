@@ -137,7 +137,9 @@ pub fn Holdings.row_count(self, memory: [u8], owner: Owner) -> Int {
 
 pub fn Holdings.find(self, memory: [u8], owner: Owner, band: Int) -> Int? {
   spec slots = @slots(memory)
-  spec is_valid = 0 <= band < @bands and @trees.end <= memory.size and slots.is_tidy()
+  spec is_valid = 0 <= band < @bands and slots.is_tidy()
+
+  require memory.size >= @trees.end
 
   claim if is_valid {
     (result else -1) == slots.holding(owner, band) and result != some(-1)

@@ -153,6 +153,7 @@ data Probe { owner: Owner, holding: Int, reach: Reach, size: Int }
 // Scans a holding's band, and then those within reach of it, nearest first and lower before higher.
 // It skips those that have been measured already, from here or from an `earlier` holding.
 fn scan_around(books: Books, memory: [u8], probe: Probe, earlier: Shortfall?) -> Scan {
+  require memory.size >= books.end
   proved require books.is_valid(memory) and is_probe(books, probe)
   proved require if earlier is some(known) {
     is_measured(books.ledger(memory).usage, rule_for(books, memory, probe), known, probe.size)
