@@ -87,7 +87,7 @@ The claims are on the calls in guardrows.stet, and in rules.stet, which also def
 
 **Only tested:**
 - That calls return. tests/rules.tests holds random steps to a plain version of the rules, on random masks and distances, and test/large.stet fills devices with the largest rows, the most banks and a million tenants.
-- That a repeated refusal costs about as much as making the local check on every row. test/search_time.stet times that on random devices, distances and layouts.
+- That a repeated refusal costs at most a few times as much as making the local check on every row. test/search_time.stet times that on random devices, distances and layouts, and fails at 50 times.
 - Which devices and setups are refused, how large the bookkeeping is, that the accepted masks give every row `row_bytes` bytes, and which masks `Device.striped` picks.
 - Which safe place is chosen when the tenant's rows have no room: that territories grow before new ones start, that neighbors share guards, and how few guards are needed. That's a heuristic, and doesn't always need the fewest.
 

@@ -4,7 +4,7 @@
 import guardrows { Allocator, Device }
 import random { Rng }
 
-// They take up to about 5 times as long. The rest is room for a busy machine.
+// They take up to about 6 times as long. The rest is room for a busy machine.
 const most_times_plain = 50
 
 // The best of a few times leaves out the machine's noise, and work that only the first call does.
