@@ -1,27 +1,31 @@
 # Notes
 
-## Open questions about the spec
-- **Is a row exactly `distance` away "within" the distance?** It's taken to be, which is the safer reading. Two tenants always have at least `distance` empty rows between them.
-- **What does the mapping look like?** The spec doesn't say. The caller gives it in the form that real memory has: each bit of the bank is the parity of some bits of the address, and the row is the address's high bits.
-- **Is an empty row a guard if only one tenant is near it?** It's counted as one, since no other tenant can have it. The tenant beside it may still grow into it, and then it's no longer a guard.
-- **Should the bookkeeping be kept apart from itself?** The spec makes it one tenant, so its rows are side by side. But any tenant can make the allocator use those rows heavily, by allocating and freeing in a loop. Guards between them would make it take `distance + 1` times as many rows.
-- **Should a tenant be limited in how much it can tie up?** It isn't, and blocks never move. With a distance of 2, a tenant who keeps 64 bytes in every fifth row shuts everyone else out of a 1 GiB device, with 1.6 MiB of blocks. A limit would have to count rows and guards, and not bytes.
-- **Should `allocate` clear a block?** It doesn't, since `free` wipes. If a guard row had been disturbed, its next tenant would see the flipped bits. Clearing would write each block twice.
-
 ## Rules that must always hold
 1. No row with my data is within the distance of a row with anyone else's in the same bank, or shared with anyone. The bookkeeping is someone else.
-2. My block is mine alone. It overlaps no other, keeps what I wrote, and only I can free it.
-3. If my block fits in rows that I already have, it goes there.
+2. My block is mine alone. It overlaps no other, keeps what I wrote, and only I can free it, unless the host evicts me.
+3. If my block fits in rows that I already have, it goes there, whatever my limit is.
 4. A guard row holds nothing: no block, no bookkeeping, and nothing left of a freed block.
 5. The count of guard bytes is exact, and guards that nobody needs any more are given back at once.
-6. I'm refused only if there's no safe place for my block, and a refusal changes no block, row or count.
+6. I'm refused for lack of room only if there's no safe place for my block, and no refusal changes a block, row, count or account.
 7. The local check says that a placement is safe exactly when it is.
+8. No call ever raises my footprint to more than my limit, and I'm refused for my limit only if no place is allowed.
+9. My account is exact, and nothing that another tenant does changes it.
+10. After an eviction, nothing of that tenant's is left in the device's blocks or rows, and everyone else's data is as it was.
 
 ## Other rules
-- A tenant's rows aren't kept apart from each other, so a tenant can disturb its own data.
+- A row that's exactly `distance` away is within the distance, so two tenants always have at least `distance` empty rows between them.
+- An empty row is a guard even if only one tenant is near it. That tenant may still grow into it.
+- A tenant's rows aren't kept apart from each other, so a tenant can disturb its own data. Nor are the bookkeeping's.
 - The rows at either end of a bank need no guard on their outer side.
 - A distance of 0 leaves no guards, but tenants still never share a row.
-- The bookkeeping is at offset 0, never changes size, and its guards count in `guard_bytes`.
+- The bookkeeping is at offset 0, never changes size, and its guards count in `guard_bytes`. It includes the accounts and limits.
+- `free` and `evict` wipe blocks, and `allocate` doesn't clear one a second time.
 - A size of 0 or less is refused with `:bad_size`, and an unknown tenant with `:unknown_tenant`. For those, `is_safe` is false.
-- `is_safe` is only about distance. It doesn't say whether the range is free.
-- Room that a territory leaves to grow into isn't reserved, and isn't counted as guards.
+- A negative limit is refused with `:bad_limit`. An unknown tenant is refused before anything else is looked at.
+- `is_safe` is only about distance. It doesn't say whether the range is free, or within a limit.
+- Room that a territory leaves to grow into isn't reserved, and isn't counted as guards or in a footprint.
+- A guard that two tenants share counts in full in both footprints.
+- A place is allowed if it's safe, and the footprint would then be at most the limit, or no larger than it was. A block goes where it would with no limit if that's allowed, and otherwise to any allowed place.
+- A request is refused with `:over_limit` if it has safe places but none is allowed, and with `:no_room` if it has none, whatever the limit is.
+- A tenant starts with no limit. Lowering one frees nothing, and a limit reserves nothing, so the limits may add up to more than the device.
+- An evicted tenant keeps its limit, and may allocate again.
