@@ -55,6 +55,18 @@ Refusal is Shown {
 // What a row is for at the moment. An open row is empty, and isn't needed as a guard.
 pub type RowUse = open | guard | bookkeeping | tenant(Int)
 
+// What a tenant holds at the moment.
+pub data Account {
+  blocks: Int,
+  // The bytes of its blocks, as rounded up.
+  bytes: Int,
+  // The bytes of the rows that have its data.
+  row_bytes: Int,
+  // The bytes of those rows, and of every row within the distance of them in the same bank. Each
+  // row counts once, and a guard that two tenants share counts in full for both.
+  footprint: Int,
+}
+
 // It owns the device's memory, so it's unique to keep that from being copied by accident.
 pub unique type Allocator {
   pub readonly device: Device,
@@ -195,6 +207,18 @@ pub fn Allocator.free(edit self, tenant: Int, offset: Int) fails Refusal {
 pub fn Allocator.block(self, tenant: Int, offset: Int) -> edit [u8]? {
   block = try @find_block(try @owner_for(tenant), offset)
   @memory[offset..block.end * cell_bytes]
+}
+
+// Returns a tenant's account, in constant time.
+pub fn Allocator.account(self, tenant: Int) -> Account fails Refusal {
+  owner = @owner_for(tenant) else fail :unknown_tenant
+  accounts = @books.accounts
+  Account {
+    blocks: accounts.total(@tables(), owner, :blocks),
+    bytes: accounts.total(@tables(), owner, :cells) * cell_bytes,
+    row_bytes: accounts.total(@tables(), owner, :rows) * @device.row_bytes,
+    footprint: accounts.total(@tables(), owner, :footprint) * @device.row_bytes,
+  }
 }
 
 // The bytes spent on separation, which are those of the empty rows near any row with data.

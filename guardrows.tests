@@ -56,6 +56,7 @@ test "no tenant's number reaches the bookkeeping" {
   expect heap.block(tenant, 0) is none
   expect heap.free(tenant, 0) fails :unknown_tenant
   expect heap.allocate(tenant, 1) fails :unknown_tenant
+  expect heap.account(tenant) fails :unknown_tenant
 }
 
 test "impossible sizes are refused" {
@@ -163,9 +164,9 @@ test "a small tenant who is hemmed in starts a column with room" {
   var heap = Allocator.new(Device.striped(4, 64, row_bytes, row_bytes), distance: 2, tenants: 8)
   for tenant in 0..8 { _ = heap.allocate(tenant, row_bytes) }
   bank = heap.device.locate(heap.allocate(0, row_bytes)).bank
-  expect heap.picture(bank) == "#####--0--4-- --0--"
+  expect heap.picture(bank) == "######--0--7-- --0--"
   for _ in 0..3 { _ = heap.allocate(0, row_bytes) }
-  expect heap.picture(bank) == "#####--0--4--0000--"
+  expect heap.picture(bank) == "######--0--7--0000--"
 }
 
 test "a tenant with many small blocks leaves whole bands for wide ones" {

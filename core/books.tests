@@ -29,12 +29,12 @@ test "a row is released with its last block" {
   narrow = Span { start: 328, end: 329 }
   books.add_block(edit memory, 1, wide)
   books.add_block(edit memory, 1, narrow)
-  expect books.holdings.row_count(memory, 1) == 6
+  expect books.accounts.total(memory, 1, :rows) == 6
   expect not books.remove_block(edit memory, 1, narrow)
 
   books.add_block(edit memory, 1, narrow)
   expect books.remove_block(edit memory, 1, wide)
-  expect books.holdings.row_count(memory, 1) == 1 and books.bands.guard_rows(memory) == 4
+  expect books.accounts.total(memory, 1, :rows) == 1 and books.bands.guard_rows(memory) == 4
   expect books.remove_block(edit memory, 1, narrow)
   expect books.bands.guard_rows(memory) == 0 and books.is_clear(memory, 2, wide)
 }

@@ -17,14 +17,12 @@ pub type Holdings {
   pub readonly at: Size,
   // For each band, a bit for each slot that's in use.
   filled_at: Size,
-  row_counts_at: Size,
   pub readonly bands: Size,
   pub readonly bank_bits: Int,
   pub readonly trees: Trees,
 }
   claim 0 <= @bank_bits <= 6 and @trees.nodes == @bands << @bank_bits
-  claim @at + @trees.nodes * slot_bytes <= @filled_at and @filled_at + @bands * 8 <= @row_counts_at
-  claim @row_counts_at + @trees.count * 4 <= @trees.at
+  claim @at + @trees.nodes * slot_bytes <= @filled_at and @filled_at + @bands * 8 <= @trees.at
 
 // The slots, as claims see them. Searches never change these, but only the trees' limits.
 pub spec data Slots { bands: Int, count: Int, bank_bits: Int, slot_bytes: [u8], filled_bytes: [u8] }
@@ -108,7 +106,6 @@ pub fn Holdings.new(edit layout: Layout, device: Device, owners: Size) -> Holdin
   Holdings {
     at: layout.reserve(slots * slot_bytes),
     filled_at: layout.reserve(device.rows * 8),
-    row_counts_at: layout.reserve(owners * 4),
     bands: device.rows,
     bank_bits: device.banks.trailing_zeros(),
     trees: Trees.new(edit layout, owners, slots),
@@ -127,12 +124,6 @@ pub fn Holdings.banks(self, memory: [u8], holding: Int) -> Banks {
   }
 
   memory.load_le64(@at + holding * slot_bytes)
-}
-
-pub fn Holdings.row_count(self, memory: [u8], owner: Owner) -> Int {
-  require memory.size >= @trees.end
-
-  memory.load_le32(@row_counts_at + Int(owner) * 4)
 }
 
 pub fn Holdings.find(self, memory: [u8], owner: Owner, band: Int) -> Int? {
@@ -264,8 +255,7 @@ pub fn Holdings.set_banks(self, edit memory: [u8], owner: Owner, band: Int, bank
   holding = @find(memory, owner, band) else { @add(edit memory, owner, band) }
   spec found = memory
   prove is_opened(before, @map(memory), owner, band, holding)
-  rows = @row_count(memory, owner) + banks.count_ones() - @banks(memory, holding).count_ones()
-  @store_banks(edit memory, owner, holding, banks, rows)
+  @store_banks(edit memory, holding, banks)
   if banks == 0 { @toggle_slot(edit memory, holding) }
   proof forests.same_bytes_same_forest(@trees, found, memory)
 
@@ -392,17 +382,10 @@ fn Holdings.store_owner(self, edit memory: [u8], holding: Int, owner: Owner) {
   memory.store_le32(@at + holding * slot_bytes + 8, owner)
 }
 
-fn Holdings.store_banks(
-  self,
-  edit memory: [u8],
-  owner: Owner,
-  holding: Int,
-  banks: Banks,
-  rows: Int,
-) {
+fn Holdings.store_banks(self, edit memory: [u8], holding: Int, banks: Banks) {
   spec before = @slots(old memory)
 
-  proved require @trees.end <= memory.size and 0 <= holding < @trees.nodes and owner < @trees.count
+  proved require @trees.end <= memory.size and 0 <= holding < @trees.nodes
   claim only_changed(old memory, memory, @at, @trees.at)
   claim every band: Int { @slots(memory).filled(band) == before.filled(band) }
   claim every other: Int { @slots(memory).owner(other) == before.owner(other) }
@@ -410,7 +393,6 @@ fn Holdings.store_banks(
     @slots(memory).banks(other) == if other == holding { banks } else { before.banks(other) }
   }
 
-  memory.store_le32(@row_counts_at + Int(owner) * 4, u32(rows))
   memory.store_le64(@at + holding * slot_bytes, banks)
 }
 

@@ -25,6 +25,21 @@ pub fn is_clear(bank: [u8], row: Size, owner: Owner, distance: Size) -> Bool {
   true
 }
 
+// Counts the rows in a range that are outside an owner's footprint. The range may go past the ends
+// of the bank, where there's nothing to count.
+pub fn count_outside(bank: [u8], owner: Owner, from: Int, to: Int, distance: Size) -> Int {
+  rows = bank.size / entry_bytes
+  end = min(to, rows)
+  var count = 0, next = max(from, 0)
+  for row in max(next - distance, 0)..min(end + distance, rows) {
+    if owner_of(bank, row) != owner { continue }
+    count += max(row - distance - next, 0)
+    next = row + distance + 1
+  }
+
+  count + max(end - next, 0)
+}
+
 pub fn hold(edit bank: [u8], row: Size, owner: Owner, distance: Size) {
   require row < bank.size / entry_bytes, owner != nobody
   claim owner_of(bank, row) == owner and only_changed(old bank, bank, row)

@@ -20,3 +20,18 @@ test "owners don't share a row, even at a distance of 0" {
   hold(edit bank, 1, 7, 0)
   expect clear_rows(bank, 9, 0) == [0, 2]
 }
+
+test "rows outside a footprint are counted in any range" {
+  var bank = empty_bank(12)
+  held: List<Int> = each([], [0], [3, 4], [1, 6, 11], [2, 8])
+  distance = each(0..4)
+  for row in held { hold(edit bank, row, 7, distance) }
+  outside =
+    List.filled_by(12, row => row).filter(row => held.all(own => (own - row).abs() > distance))
+  for from in -3..12 {
+    for to in from..16 {
+      expect count_outside(bank, 7, from, to, distance) == outside.count(row => from <= row < to)
+      expect count_outside(bank, 9, from, to, distance) == max(min(to, 12) - max(from, 0), 0)
+    }
+  }
+}

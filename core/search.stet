@@ -63,7 +63,7 @@ pub fn find_place(books: Books, edit memory: [u8], owner: Owner, size: Int) -> I
 
   // The next row of a bank needs no more guards, so a small tenant grows up or down its own banks.
   // A larger one fills each band first, or it would leave no bands whole for wide blocks.
-  rows = books.holdings.row_count(memory, owner)
+  rows = books.accounts.total(memory, owner, :rows)
   if rows > 0 and is_small(books.device, rows) {
     if find_near(books, edit memory, owner, size, :same_banks) is some(start) { return start }
     if openings.start_column(books, edit memory, rows, size) is some(start) { return start }

@@ -57,6 +57,11 @@ pub fn Plain.is_guard(self, holders: [Int?], row: Int) -> Bool {
   holders[row] is none and @around(holders, row).any(holder => holder is not none)
 }
 
+// Returns whether each row has a tenant's data, or is within the distance of one that has.
+pub fn Plain.footprint(self, holders: [Int?], tenant: Int) -> List<Bool> {
+  List.filled_by(holders.size, row => @around(holders, row).has(tenant))
+}
+
 // Returns every offset, in order, where a block would overlap no other and be all in allowed rows.
 pub fn Plain.places(self, size: Int, is_allowed: fn(Int) -> Bool) -> List<Int> {
   allowed = List.filled_by(@banks * @rows, is_allowed)

@@ -1,6 +1,6 @@
 // Takes random steps on random devices, and holds each step to the plain version of the rules.
 
-import guardrows { Allocator, Device, RowUse }
+import guardrows { Account, Allocator, Device, RowUse }
 import random { Rng }
 import ./plain { Block, Plain, bookkeeper, cell }
 
@@ -79,11 +79,13 @@ fn Trial.run(edit self, steps: Int, largest: Int) {
     }
 
     @check_rows()
+    @check_accounts()
   }
 
   @check_bytes()
   while @plain.blocks.size > 1 { @free(1) }
   @check_rows()
+  @check_accounts()
   @check_bytes()
 }
 
@@ -189,6 +191,21 @@ fn Trial.check_rows(edit self) {
     size = 1 + @rng.below(min(@heap.device.size() - offset, 4 << @rng.below(13)))
     expect @heap.is_safe(tenant, offset, size)
       == @plain.rows_under(offset, size).all(row => @plain.is_safe(holders, tenant, row))
+  }
+}
+
+fn Trial.check_accounts(self) {
+  holders = @plain.holders()
+  row_bytes = @heap.device.row_bytes
+  for tenant in 0..@heap.tenants {
+    blocks = @plain.blocks.filter(block => block.tenant == tenant)
+    footprint = if blocks.is_empty() { 0 } else { @plain.footprint(holders, tenant).count(x => x) }
+    expect @heap.account(tenant) == Account {
+      blocks: blocks.size,
+      bytes: blocks.sum(block => block.size),
+      row_bytes: holders.count(holder => holder == tenant) * row_bytes,
+      footprint: footprint * row_bytes,
+    }
   }
 }
 
