@@ -195,7 +195,26 @@ pub fn Allocator.free(edit self, tenant: Int, offset: Int) fails Refusal {
 
   owner = @owner_for(tenant) else fail :unknown_tenant
   block = @find_block(owner, offset) else fail :not_a_block
-  @memory[offset..block.end * cell_bytes].fill(0)
+  @discard(owner, block)
+}
+
+// Wipes and frees all of a tenant's blocks, and returns how many there were.
+pub fn Allocator.evict(edit self, tenant: Int) -> Int fails Refusal {
+  claim never allocates
+
+  owner = @owner_for(tenant) else fail :unknown_tenant
+  var count = 0, passed = 0
+  while @books.next_block(@tables(), owner, passed) is some(block) {
+    @discard(owner, block)
+    count += 1
+    passed = block.end
+  }
+
+  count
+}
+
+fn Allocator.discard(edit self, owner: Owner, block: Span) {
+  @memory[block.start * cell_bytes..block.end * cell_bytes].fill(0)
   prove @memory[..@bookkeeping_bytes] == (old self).tables()
   search.remove_block(@books, edit @memory[..@bookkeeping_bytes], owner, block)
   spec after = @books.ledger(@memory[..@bookkeeping_bytes]).usage

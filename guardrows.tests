@@ -57,6 +57,7 @@ test "no tenant's number reaches the bookkeeping" {
   expect heap.free(tenant, 0) fails :unknown_tenant
   expect heap.allocate(tenant, 1) fails :unknown_tenant
   expect heap.account(tenant) fails :unknown_tenant
+  expect heap.evict(tenant) fails :unknown_tenant
 }
 
 test "impossible sizes are refused" {

@@ -162,6 +162,22 @@ pub fn Books.owner_of_cell(self, memory: [u8], cell: Int) -> Owner {
   @owner_of(memory, place.bank, place.row)
 }
 
+// Returns an owner's lowest block that starts at or after a cell. Only its own bands are read.
+pub fn Books.next_block(self, memory: [u8], owner: Owner, from: Int) -> Span? {
+  var passed = from
+  while @holdings.next_band(memory, owner, @cells.band_of(passed)) is some(band) {
+    whole = @cells.of_band(band)
+    rest = Span { start: max(passed, whole.start), end: whole.end }
+    if @cells.first_start(memory, rest, @holdings.banks_in(memory, owner, band)) is some(start) {
+      return @cells.block_at(memory, start)
+    }
+
+    passed = whole.end
+  }
+
+  none
+}
+
 // Counts those of a bank's rows in a range that are outside an owner's footprint.
 pub fn Books.count_outside(self, memory: [u8], owner: Owner, bank: Int, from: Int, to: Int) -> Int {
   owners.count_outside(memory[@bank_at(bank)..@bank_at(bank + 1)], owner, from, to, @bands.distance)

@@ -170,6 +170,11 @@ pub fn Holdings.banks_in(self, memory: [u8], owner: Owner, band: Int) -> Banks {
   if @find(memory, owner, band) is some(holding) { @banks(memory, holding) } else { 0 }
 }
 
+// Returns the lowest band, from `from` on, in which an owner has rows.
+pub fn Holdings.next_band(self, memory: [u8], owner: Owner, from: Int) -> Int? {
+  @band(try @trees.first_from(memory, owner, from << @bank_bits))
+}
+
 pub spec fn is_limit_set(
   before: HoldingMap,
   after: HoldingMap,

@@ -177,6 +177,17 @@ pub fn Trees.first_fit(self, memory: [u8], tree: Int, kind: Kind, cells: Int, fr
   }
 }
 
+// Returns the lowest node from `from` on, whatever its limits are.
+pub fn Trees.first_from(self, memory: [u8], tree: Int, from: Int) -> Int? {
+  var at = @root(memory, tree), lowest = no_link
+  while at != no_link {
+    if at > from { lowest = at }
+    at = @get(memory, at, if at > from { left } else { right })
+  }
+
+  if lowest == no_link { none } else { lowest - 1 }
+}
+
 pub fn Trees.raise_limit(self, edit memory: [u8], node: Int, kind: Kind, cells: Int) {
   spec before = @forest(old memory)
 

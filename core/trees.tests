@@ -3,7 +3,10 @@ type Limit = Int where 0 <= it <= 4
 type Step = toggle(Node) | set(Node, Kind, Limit) | raise(Node, Kind, Limit) | forget(Node)
 
 // Even nodes go in tree 0, and odd ones in tree 1.
-test "first_fit agrees with a search of every node" (present: [Bool; 24], steps: List<Step>) {
+test "first_fit and first_from agree with a search of every node" (
+  present: [Bool; 24],
+  steps: List<Step>,
+) {
   var layout = Layout.new()
   trees = Trees.new(edit layout, 2, 24)
   var memory = List.filled(layout.size, u8(0)), model = Map<Int, [Int; kinds]>()
@@ -34,6 +37,13 @@ test "first_fit agrees with a search of every node" (present: [Bool; 24], steps:
         trees.forget_limits(edit memory, node)
         model[node] = [unknown; kinds]
       }
+    }
+  }
+
+  for from in 0..=24 {
+    for tree in 0..2 {
+      expect trees.first_from(memory, tree, from)
+        == nodes.first_where(node => model.has(node) and node >= from and node % 2 == tree)
     }
   }
 

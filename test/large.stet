@@ -31,8 +31,12 @@ fn fill_and_empty(device: Device, distance: Int, tenants: Int) {
   if blocks.sum(block => block.size) < device.size() / 8 { panic("the device is nearly empty") }
   for block in blocks {
     if not heap.is_safe(block.tenant, block.offset, block.size) { panic("a block isn't safe") }
-    heap.free(block.tenant, block.offset)
+    if block.tenant % 2 == 1 { heap.free(block.tenant, block.offset) }
   }
+
+  var evicted = 0
+  for tenant in 0..tenants { evicted += heap.evict(tenant) }
+  if evicted != blocks.count(block => block.tenant % 2 == 0) { panic("an eviction missed a block") }
 
   if heap.guard_bytes() != guards_at_first { panic("some guards weren't reclaimed") }
 }

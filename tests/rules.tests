@@ -69,6 +69,8 @@ fn Trial.run(edit self, steps: Int, largest: Int) {
     // Spells of filling and of emptying take turns.
     if @plain.blocks.size > 1 and @rng.chance(if step % 60 < 40 { 0.25 } else { 0.7 }) {
       @free(@rng.between(1, @plain.blocks.size - 1))
+    } else if @rng.chance(0.02) {
+      @evict(@rng.below(@heap.tenants))
     } else if @rng.chance(0.25) {
       @try_the_largest(@rng.below(@heap.tenants))
     } else if @rng.chance(0.2) {
@@ -166,6 +168,12 @@ fn Trial.free(edit self, index: Int) {
     and bytes == List.filled(block.size, filling(block.offset))
   expect @heap.free((block.tenant + 1) % @heap.tenants, block.offset) fails :not_a_block
   @heap.free(block.tenant, block.offset)
+}
+
+fn Trial.evict(edit self, tenant: Int) {
+  expect @heap.evict(tenant) == @plain.blocks.count(block => block.tenant == tenant)
+  @plain.blocks.retain(block => block.tenant != tenant)
+  @check_bytes()
 }
 
 fn filling(offset: Int) -> u8 { u8(1 + offset / cell % 255) }
