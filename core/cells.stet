@@ -264,6 +264,17 @@ pub fn Cells.first_start(self, memory: [u8], span: Span, banks: Banks) -> Int? {
   none
 }
 
+// Returns the highest cell of a span that's in one of some banks.
+pub fn Cells.last_in(self, span: Span, banks: Banks) -> Int? {
+  if banks == 0 or span.end <= span.start { return none }
+  for word in reverse span.start >> 6..(span.end + 63) >> 6 {
+    cells = part_in(span, word) & @stripes.cells_in(word, banks)
+    if cells != 0 { return word * 64 + 63 - cells.leading_zeros() }
+  }
+
+  none
+}
+
 // Returns the banks in which a span touches a band.
 pub fn Cells.banks_under(self, span: Span, band: Int) -> Banks {
   proved require span.is_in(@stripes.device)

@@ -1,0 +1,51 @@
+import random { Rng }
+import ./device { Device }
+import ./layout { Layout }
+
+// Owner 1 has a few cells, anywhere.
+fn scattered_books(edit rng: Rng) -> (Books, List<u8>) {
+  var layout = Layout.new()
+  device = Device.striped(1 << rng.below(4), 16, 4096, 64 << rng.below(7))
+  books = Books.new(edit layout, device, rng.below(4), 2)
+  var memory = List.filled(layout.size, u8(0))
+  for _ in 0..rng.below(8) {
+    start = rng.below(books.cells.count)
+    if books.cells.is_blocked(memory, start) { continue }
+    books.add_block(edit memory, 1, Span { start, end: start + 1 })
+  }
+
+  (books, memory)
+}
+
+test "a place is affordable just when a block there would keep to the budget" {
+  var rng = random.new(each(0..60))
+  (books, before) = scattered_books(edit rng)
+  for _ in 0..20 {
+    size = 1 + rng.below(books.cells.count >> rng.between(2, 8))
+    start = rng.between(0, books.cells.count - size)
+    place = Span { start, end: start + size }
+    if List.filled_by(size, i => start + i).any(cell => books.cells.is_blocked(before, cell)) {
+      continue
+    }
+
+    var after = copy before
+    books.add_block(edit after, 1, place)
+    rows = books.accounts.total(after, 1, :footprint) - books.accounts.total(before, 1, :footprint)
+    expect is_affordable(books, before, Budget { owner: 1, rows }, place)
+    expect rows == 0 or not is_affordable(books, before, Budget { owner: 1, rows: rows - 1 }, place)
+  }
+}
+
+test "first_affordable agrees with trying every start" {
+  var rng = random.new(each(0..120))
+  (books, memory) = scattered_books(edit rng)
+  size = 1 + rng.below(books.cells.count >> rng.between(2, 8))
+  budget = Budget { owner: 1, rows: rng.below(1 << rng.below(7)) }
+  starts = Span { start: rng.below(books.cells.count - size), end: books.cells.count - size + 1 }
+  expected = List.filled_by(starts.size(), i => starts.start + i).first_where(start => {
+    is_affordable(books, memory, budget, Span { start, end: start + size })
+  })
+
+  found = first_affordable(books, memory, budget, starts, size)
+  expect if expected is some(start) { found == start } else { found >= starts.end }
+}
