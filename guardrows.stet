@@ -9,6 +9,7 @@ pub module
 
 part rules, core/proofs/guardrows
 
+import ./core/allowed
 import ./core/bands as band_table
 import ./core/books as bookkeeping { Books }
 import ./core/cells { Span }
@@ -16,6 +17,7 @@ import ./core/device as mapping
 import ./core/layout { Layout }
 import ./core/openings
 import ./core/owners { Owner, nobody }
+import ./core/prices
 import ./core/search
 import ./core/usage as usages { Usage }
 
@@ -46,6 +48,8 @@ pub table Refusal | problem: Str {
   bad_size        | "a block must have at least one byte"
   no_room         | "there's no safe place for a block of that size"
   not_a_block     | "the tenant has no block at that offset"
+  bad_limit       | "a limit can't be negative"
+  over_limit      | "every safe place for that block would take the tenant over its limit"
 }
 
 Refusal is Shown {
@@ -65,6 +69,8 @@ pub data Account {
   // The bytes of those rows, and of every row within the distance of them in the same bank. Each
   // row counts once, and a guard that two tenants share counts in full for both.
   footprint: Int,
+  // The most that the footprint may grow to.
+  limit: Int?,
 }
 
 // It owns the device's memory, so it's unique to keep that from being copied by accident.
@@ -168,8 +174,9 @@ pub fn Allocator.allocate(edit self, tenant: Int, size: Int) -> Int fails Refusa
   cells = size.ceil_div(cell_bytes)
   proof places_are_in_cells(old self, tenant, size)
   proof places_are_in_cells(old self, tenant, rounded)
-  start =
+  preferred =
     search.find_place(@books, edit @memory[..@bookkeeping_bytes], owner, cells) else fail :no_room
+  start = allowed.choose_place(@books, @tables(), owner, preferred, cells) else fail :over_limit
   block = Span { start, end: start + cells }
   search.add_block(@books, edit @memory[..@bookkeeping_bytes], owner, block)
   start * cell_bytes
@@ -237,7 +244,18 @@ pub fn Allocator.account(self, tenant: Int) -> Account fails Refusal {
     bytes: accounts.total(@tables(), owner, :cells) * cell_bytes,
     row_bytes: accounts.total(@tables(), owner, :rows) * @device.row_bytes,
     footprint: accounts.total(@tables(), owner, :footprint) * @device.row_bytes,
+    limit: accounts.limit(@tables(), owner),
   }
+}
+
+// Caps a tenant's footprint at a number of bytes, or removes the cap if that's none. This frees
+// nothing and reserves nothing.
+pub fn Allocator.set_limit(edit self, tenant: Int, limit: Int?) fails Refusal {
+  claim never allocates
+
+  owner = @owner_for(tenant) else fail :unknown_tenant
+  if limit is some(bytes) and bytes < 0 { fail :bad_limit }
+  @books.accounts.set_limit(edit @memory[..@bookkeeping_bytes], owner, limit)
 }
 
 // The bytes spent on separation, which are those of the empty rows near any row with data.

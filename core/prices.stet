@@ -9,6 +9,12 @@ import ./owners { Owner }
 // How many more rows an owner's footprint may gain.
 pub data Budget { owner: Owner, rows: Int }
 
+// Returns none for an owner with no limit. One who is over its limit can afford what adds nothing.
+pub fn budget_of(books: Books, memory: [u8], owner: Owner) -> Budget? {
+  most = (try books.accounts.limit(memory, owner)) / books.device.row_bytes
+  Budget { owner, rows: max(most - books.accounts.total(memory, owner, :footprint), 0) }
+}
+
 pub fn is_affordable(books: Books, memory: [u8], budget: Budget, span: Span) -> Bool {
   affordable_start(books, memory, budget, span) == span.start
 }

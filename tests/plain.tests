@@ -9,7 +9,14 @@ pub const bookkeeper = -1
 pub data Block { tenant: Int, offset: Int, size: Int }
 
 // Rows are numbered through one bank and then the next.
-pub data Plain { banks: Int, rows: Int, distance: Int, row_of_cell: List<Int>, blocks: List<Block> }
+pub data Plain {
+  banks: Int,
+  rows: Int,
+  distance: Int,
+  row_of_cell: List<Int>,
+  blocks: List<Block>,
+  limits: Map<Int, Int>,
+}
 
 pub fn Plain.new(rows: Int, row_bytes: Int, masks: [u64], distance: Int) -> Plain {
   banks = 1 << masks.size
@@ -19,7 +26,7 @@ pub fn Plain.new(rows: Int, row_bytes: Int, masks: [u64], distance: Int) -> Plai
     bank * rows + index * cell / (banks * row_bytes)
   })
 
-  Plain { banks, rows, distance, row_of_cell, blocks: [] }
+  Plain { banks, rows, distance, row_of_cell, blocks: [], limits: Map() }
 }
 
 pub fn Plain.rows_under(self, offset: Int, size: Int) -> [Int] {
@@ -60,6 +67,17 @@ pub fn Plain.is_guard(self, holders: [Int?], row: Int) -> Bool {
 // Returns whether each row has a tenant's data, or is within the distance of one that has.
 pub fn Plain.footprint(self, holders: [Int?], tenant: Int) -> List<Bool> {
   List.filled_by(holders.size, row => @around(holders, row).has(tenant))
+}
+
+// Counts the rows that a block would add to a footprint.
+pub fn Plain.growth(self, footprint: [Bool], offset: Int, size: Int) -> Int {
+  var grown = copy footprint
+  for row in @rows_under(offset, size) {
+    first = row - row % @rows
+    grown[max(row - @distance, first)..min(row + @distance + 1, first + @rows)].fill(true)
+  }
+
+  grown.count(is_in => is_in) - footprint.count(is_in => is_in)
 }
 
 // Returns every offset, in order, where a block would overlap no other and be all in allowed rows.

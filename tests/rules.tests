@@ -1,6 +1,6 @@
 // Takes random steps on random devices, and holds each step to the plain version of the rules.
 
-import guardrows { Account, Allocator, Device, RowUse }
+import guardrows { Account, Allocator, Device, Refusal, RowUse }
 import random { Rng }
 import ./plain { Block, Plain, bookkeeper, cell }
 
@@ -91,6 +91,54 @@ fn Trial.run(edit self, steps: Int, largest: Int) {
   @check_bytes()
 }
 
+// Tenants spread out with no limit, and then ask for blocks under tight ones.
+fn Trial.run_with_limits(edit self, steps: Int, largest: Int) {
+  for _ in 0..steps {
+    tenant = @rng.below(@heap.tenants)
+    size = 1 + @rng.below(max(largest >> @rng.below(9), 1))
+    match @rng.below(10) {
+      0..=2 => if @plain.blocks.size > 1 { @free(@rng.between(1, @plain.blocks.size - 1)) }
+      3 => if @rng.chance(0.3) { @evict(tenant) }
+      4 | 5 => {
+        @set_limit(tenant, none)
+        @allocate(tenant, size)
+      }
+      6 => {
+        @set_limit(tenant, @rng.below(2 * (@heap.account(tenant).footprint + largest)))
+        @allocate(tenant, size)
+      }
+      else => @try_the_cheapest(tenant, size.round_up(cell))
+    }
+
+    @check_rows()
+    @check_accounts()
+  }
+
+  @check_bytes()
+}
+
+// Few places add as little to a footprint as the cheapest, so a search that misses one fails here.
+fn Trial.try_the_cheapest(edit self, tenant: Int, size: Int) {
+  holders = @plain.holders()
+  footprint = @plain.footprint(holders, tenant)
+  safe = @plain.places(size, row => @plain.is_safe(holders, tenant, row))
+  cheapest = safe.map(place => @plain.growth(footprint, place, size)).min() else 0
+  needed = (footprint.count(is_in => is_in) + cheapest) * @heap.device.row_bytes
+  @set_limit(tenant, max(needed - 1, 0))
+  @allocate(tenant, size)
+  @set_limit(tenant, needed)
+  @allocate(tenant, size)
+}
+
+fn Trial.set_limit(edit self, tenant: Int, limit: Int?) {
+  @heap.set_limit(tenant, limit)
+  if limit is some(bytes) {
+    @plain.limits[tenant] = bytes
+  } else {
+    _ = @plain.limits.swap_remove(tenant)
+  }
+}
+
 // The largest safe block usually has just one place, so a search that misses anything fails here.
 fn Trial.try_the_largest(edit self, tenant: Int) {
   holders = @plain.holders()
@@ -117,15 +165,31 @@ fn Trial.allocate(edit self, tenant: Int, asked: Int) {
   holders = @plain.holders()
   safe = @plain.places(size, row => @plain.is_safe(holders, tenant, row))
   in_own_rows = @plain.places(size, row => holders[row] == tenant)
+  footprint = @plain.footprint(holders, tenant)
   offset = @heap.allocate(tenant, asked) catch refusal {
-    expect refusal == :no_room and safe.is_empty()
+    expect refusal == if safe.is_empty() { Refusal.no_room } else { :over_limit }
+    expect not safe.any(place => @keeps_to_limit(tenant, footprint, place, size))
     return
   }
 
-  expect safe.has(offset)
+  expect safe.has(offset) and @keeps_to_limit(tenant, footprint, offset, size)
   expect in_own_rows.is_empty() or in_own_rows.has(offset)
+  if not @plain.limits.has(tenant) { @check_growth(holders, safe, tenant, offset, size) }
 
-  // If the territory can grow, no new one is started.
+  edit bytes = @heap.block(tenant, offset) else panic("the new block is missing")
+  expect bytes.size == size
+  bytes.fill(filling(offset))
+  @plain.blocks.push(Block { tenant, offset, size })
+}
+
+fn Trial.keeps_to_limit(self, tenant: Int, footprint: [Bool], offset: Int, size: Int) -> Bool {
+  limit = @plain.limits.get(tenant) else return true
+  growth = @plain.growth(footprint, offset, size)
+  growth == 0 or (footprint.count(is_in => is_in) + growth) * @heap.device.row_bytes <= limit
+}
+
+// If the territory can grow, no new one is started.
+fn Trial.check_growth(self, holders: [Int?], safe: [Int], tenant: Int, offset: Int, size: Int) {
   beside = @row_numbers_near(holders, tenant, 1)
   near = @row_numbers_near(holders, tenant, max(@plain.distance, 1))
   in_next_rows = @plain.places(size, row => @plain.is_next_to(holders, tenant, row))
@@ -137,11 +201,6 @@ fn Trial.allocate(edit self, tenant: Int, asked: Int) {
   if not is_narrow and safe.any(place => @touches(beside, place, size)) {
     expect @touches(near, offset, size)
   }
-
-  edit bytes = @heap.block(tenant, offset) else panic("the new block is missing")
-  expect bytes.size == size
-  bytes.fill(filling(offset))
-  @plain.blocks.push(Block { tenant, offset, size })
 }
 
 // For each row number, whether it's within some steps of one that a tenant holds in any bank.
@@ -213,6 +272,7 @@ fn Trial.check_accounts(self) {
       bytes: blocks.sum(block => block.size),
       row_bytes: holders.count(holder => holder == tenant) * row_bytes,
       footprint: footprint * row_bytes,
+      limit: @plain.limits.get(tenant),
     }
   }
 }
@@ -280,4 +340,23 @@ test "the rules hold for any seed, masks and distance" (
 ) {
   var trial = Trial.unusual(seed, bank_bits, 12 + 4 * distance, distance)
   trial.run(steps: 40, largest: 8192)
+}
+
+test "limits hold for a few tenants in a crowded device" {
+  var trial = Trial.typical(each(0..12), each(0, 2, 3), 32, 4096, 4)
+  trial.run_with_limits(steps: 60, largest: 8192)
+}
+
+test "limits hold in a roomy device, for blocks of up to 4 bands" {
+  var trial = Trial.typical(each(0..8), each(1, 2, 3), 72, 4096, 2)
+  trial.run_with_limits(steps: 30, largest: 16_384)
+}
+
+test "limits hold for any seed, masks and distance" (
+  seed: u32,
+  bank_bits: BankBits,
+  distance: Distance,
+) {
+  var trial = Trial.unusual(seed, bank_bits, 12 + 3 * distance, distance)
+  trial.run_with_limits(steps: 12, largest: 4096)
 }
