@@ -95,6 +95,13 @@ pub fn Device.striped(banks: Int, rows: Int, row_bytes: Int, stripe_bytes: Int) 
 
 pub fn Device.band_bytes(self) -> Int { @banks * @row_bytes }
 
+// Within a band, the banks come in the same order again after this many bytes.
+pub fn Device.period_bytes(self) -> Int {
+  var used = u64(cell_bytes - 1)
+  for mask in @bank_masks { used |= mask & u64(@band_bytes() - 1) }
+  1 << used.bit_width()
+}
+
 // The device's size in bytes.
 pub fn Device.size(self) -> Int {
   claim result == @cell_count() * cell_bytes

@@ -49,3 +49,25 @@ test "first_affordable agrees with trying every start" {
   found = first_affordable(books, memory, budget, starts, size)
   expect if expected is some(start) { found == start } else { found >= starts.end }
 }
+
+// Each mask has a lowest bit of its own, so any higher bits leave the banks even.
+test "the shapes that are tried have the lowest full price of any place" {
+  var rng = random.new(each(0..150))
+  bank_bits = rng.between(1, 4)
+  stripe = 64 << rng.below(7 - bank_bits)
+  masks = List.filled_by(bank_bits, bit => u64(stripe * (rng.below(1 << 12) | 1)) << bit)
+  var layout = Layout.new()
+  device = Device.new(rng.between(1, 20), 4096 >> bank_bits, masks)
+  books = Books.new(edit layout, device, rng.below(4), 1)
+  size = min(1 + rng.below(256 >> rng.below(6)), books.cells.count)
+
+  var lowest = Int.max_value()
+  for start in 0..=books.cells.count - size {
+    rows = Set.of(List.filled_by(size, i => device.locate((start + i) * cell_bytes)))
+    banks = Set.of(rows.map(row => row.bank))
+    lowest = min(lowest, rows.size + 2 * books.bands.distance * banks.size)
+  }
+
+  expect is_any_shape_affordable(books, [], lowest, size)
+  expect not is_any_shape_affordable(books, [], lowest - 1, size)
+}

@@ -352,6 +352,11 @@ test "limits hold in a roomy device, for blocks of up to 4 bands" {
   trial.run_with_limits(steps: 30, largest: 16_384)
 }
 
+test "limits hold for any masks, with room far from every tenant" {
+  var trial = Trial.unusual(each(0..8), each(1..=4), 48, 1)
+  trial.run_with_limits(steps: 24, largest: 2048)
+}
+
 test "limits hold for any seed, masks and distance" (
   seed: u32,
   bank_bits: BankBits,
