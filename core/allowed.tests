@@ -1,0 +1,63 @@
+// Blocks are put anywhere here, which makes layouts that the allocator's own choices seldom do.
+
+import random { Rng }
+import ./device { Device }
+import ./layout { Layout }
+
+const owner: Owner = 1
+
+// Each mask has a lowest bit of its own, so any higher bits leave the banks even.
+fn any_books(edit rng: Rng) -> (Books, List<u8>) {
+  bank_bits = rng.below(4)
+  stripe = 64 << rng.below(7 - bank_bits)
+  masks = List.filled_by(bank_bits, bit => u64(stripe * (rng.below(1 << 12) | 1)) << bit)
+  var layout = Layout.new()
+  device = Device.new(rng.between(4, 36), 4096 >> bank_bits, masks)
+  books = Books.new(edit layout, device, rng.below(4), 3)
+  var memory = List.filled(layout.size, u8(0))
+  for _ in 0..rng.below(12) {
+    size = 1 + rng.below(128 >> rng.below(6))
+    last = books.cells.count - size
+    start = [0, last, rng.between(0, last), rng.between(0, last)][rng.below(4)]
+    (taker, block) = (u32(rng.between(1, 2)), Span { start, end: start + size })
+    if is_safe_place(books, memory, taker, block) { books.add_block(edit memory, taker, block) }
+  }
+
+  (books, memory)
+}
+
+fn is_safe_place(books: Books, memory: [u8], taker: Owner, place: Span) -> Bool {
+  for cell in place.start..place.end {
+    if books.cells.is_blocked(memory, cell) { return false }
+  }
+
+  books.is_clear(memory, taker, place)
+}
+
+test "a place is found as soon as the limit allows any" {
+  var rng = random.new(each(0..1500))
+  (books, filled) = any_books(edit rng)
+  var memory = copy filled
+  size = 1 + rng.below(200 >> rng.below(7))
+  places = List
+    .filled_by(books.cells.count - size + 1, start => Span { start, end: start + size })
+    .filter(place => is_safe_place(books, memory, owner, place))
+  if places.is_empty() { return }
+
+  preferred = places[rng.below(places.size)].start
+  footprint = books.accounts.total(memory, owner, :footprint)
+  var rows = 0
+  loop {
+    books.accounts.set_limit(edit memory, owner, (footprint + rows) * books.device.row_bytes)
+    budget = Budget { owner, rows }
+    start = choose_place(books, memory, owner, preferred, size) else {
+      expect not places.any(place => is_affordable(books, memory, budget, place))
+      rows += 1
+      continue
+    }
+
+    place = Span { start, end: start + size }
+    expect places.has(place) and is_affordable(books, memory, budget, place)
+    return
+  }
+}
