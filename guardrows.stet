@@ -7,17 +7,19 @@
 
 pub module
 
-part rules, core/proofs/guardrows
+part rules, core/proofs/guardrows, core/proofs/statements
 
+import ./core/accounts as account_table { differ_in }
 import ./core/allowed
 import ./core/bands as band_table
-import ./core/books as bookkeeping { Books }
+import ./core/books as bookkeeping { Books, Ledger }
 import ./core/cells { Span }
 import ./core/device as mapping
 import ./core/layout { Layout }
 import ./core/openings
 import ./core/owners { Owner, nobody }
 import ./core/prices
+import ./core/proofs/counting
 import ./core/search
 import ./core/usage as usages { Usage }
 
@@ -109,6 +111,10 @@ pub fn Allocator.new(device: Device, distance: Int, tenants: Int) -> Allocator f
     }
   }
 
+  claim if succeeds {
+    every tenant in 0..tenants { result.limit(tenant) is none }
+  }
+
   if not (0 <= distance < device.rows) { fail :distance }
   if not (1 <= tenants <= max_tenants) { fail :tenants }
   var layout = Layout.new()
@@ -127,6 +133,7 @@ fn prepare_tables(books: Books, edit tables: [u8]) {
     and every byte in tables { byte == 0 }
   proved require books.holdings.trees.count >= first_tenant
   claim are_tables_valid(books, tables)
+  claim every owner: Owner { books.accounts.map(tables).limit(owner) is none }
   claim every cell: Int {
     books.ledger(tables).usage.holder(cell)
       == if 0 <= cell < books.end / cell_bytes { bookkeeper } else { nobody }
@@ -145,8 +152,9 @@ pub fn Allocator.allocate(edit self, tenant: Int, size: Int) -> Int fails Refusa
   claim (fails :unknown_tenant) == not @is_tenant(tenant)
   claim (fails :bad_size) == (@is_tenant(tenant) and size <= 0)
   claim never fails :not_a_block
+  claim never fails :bad_limit
 
-  // It's refused only if there's no safe place, and goes in the tenant's own rows if it can.
+  // It has no room only if there's no safe place, and goes in the tenant's own rows if it can.
   claim if fails :no_room {
     every at in 0..@memory.size { not (old self).is_safe_place(tenant, at, size) }
   }
@@ -158,6 +166,16 @@ pub fn Allocator.allocate(edit self, tenant: Int, size: Int) -> Int fails Refusa
     succeeds and (old self).is_in_own_rows(tenant, result, rounded)
   }
 
+  // It's over its limit only if there are safe places, and none is allowed.
+  claim if fails :over_limit {
+    (any at in 0..@memory.size { (old self).is_safe_place(tenant, at, size) })
+      and every at in 0..@memory.size { not (old self).is_allowed_place(tenant, at, size) }
+  }
+
+  claim if succeeds { (old self).is_allowed_place(tenant, result, rounded) }
+  claim if succeeds { (old self).permits(tenant, @statement(tenant).footprint) }
+  claim are_accounts_kept(old self, self, if succeeds { tenant } else { none })
+
   // The block is now the tenant's. No other byte changes hands, or changes.
   claim if succeeds { @has_block(tenant, result, rounded) }
   claim if succeeds {
@@ -167,6 +185,7 @@ pub fn Allocator.allocate(edit self, tenant: Int, size: Int) -> Int fails Refusa
   claim if fails { is_handed_over(old self, self, 0, 0, :nobody) }
   claim @memory[@bookkeeping_bytes..] == (old @memory)[@bookkeeping_bytes..]
 
+  proof same_tables_same_accounts(self, self)
   owner = @owner_for(tenant) else fail :unknown_tenant
   if size <= 0 { fail :bad_size }
   if size > @memory.size { fail :no_room }
@@ -174,11 +193,18 @@ pub fn Allocator.allocate(edit self, tenant: Int, size: Int) -> Int fails Refusa
   cells = size.ceil_div(cell_bytes)
   proof places_are_in_cells(old self, tenant, size)
   proof places_are_in_cells(old self, tenant, rounded)
-  preferred =
-    search.find_place(@books, edit @memory[..@bookkeeping_bytes], owner, cells) else fail :no_room
+  proof allowed_places_are_in_cells(old self, tenant, size)
+  proof allowed_places_are_in_cells(old self, tenant, rounded)
+  found = search.find_place(@books, edit @memory[..@bookkeeping_bytes], owner, cells)
+  proof same_totals_same_accounts(old self, self, none)
+  preferred = found else fail :no_room
+  prove (old self).is_safe_place(tenant, preferred * cell_bytes, size)
+  proof search_keeps_allowed((old self).ledger(), @ledger(), owner, preferred, cells)
   start = allowed.choose_place(@books, @tables(), owner, preferred, cells) else fail :over_limit
   block = Span { start, end: start + cells }
   search.add_block(@books, edit @memory[..@bookkeeping_bytes], owner, block)
+  proof same_totals_same_accounts(old self, self, tenant)
+  proof added_block_is_permitted(old self, self, tenant, block)
   start * cell_bytes
 }
 
@@ -200,27 +226,63 @@ pub fn Allocator.free(edit self, tenant: Int, offset: Int) fails Refusal {
     }
   }
 
+  claim if succeeds {
+    @statement(tenant).footprint <= (old self).statement(tenant).footprint
+      and are_accounts_kept(old self, self, tenant)
+  }
+
   owner = @owner_for(tenant) else fail :unknown_tenant
   block = @find_block(owner, offset) else fail :not_a_block
   @discard(owner, block)
+  proof same_totals_same_accounts(old self, self, tenant)
+  proof removed_block_adds_nothing(old self, self, tenant, block)
 }
 
 // Wipes and frees all of a tenant's blocks, and returns how many there were.
 pub fn Allocator.evict(edit self, tenant: Int) -> Int fails Refusal {
   claim never allocates
+  claim if @is_tenant(tenant) {
+    succeeds
+  } else {
+    fails :unknown_tenant and identical(self, old self)
+  }
+
+  claim if succeeds {
+    result == (old self).statement(tenant).blocks and is_evicted(old self, self, tenant)
+  }
+
+  claim if succeeds {
+    @statement(tenant) == Statement { blocks: 0, bytes: 0, row_bytes: 0, footprint: 0 }
+      and are_accounts_kept(old self, self, tenant)
+  }
 
   owner = @owner_for(tenant) else fail :unknown_tenant
   var count = 0, passed = 0
+  proof eviction_starts(self, tenant)
   while @books.next_block(@tables(), owner, passed) is some(block) {
+    invariant has_same_setup(old self, self) and @books == old @books and @books.is_valid(@tables())
+    invariant 0 <= passed <= @books.cells.count
+      and is_evicting(old self, self, tenant, count, passed)
+
+    spec last = self
     @discard(owner, block)
+    proof eviction_goes_on(old self, last, self, tenant, count, passed, block)
     count += 1
     passed = block.end
   }
 
+  proof eviction_ends(old self, self, tenant, count, passed)
   count
 }
 
 fn Allocator.discard(edit self, owner: Owner, block: Span) {
+  proved require @is_tenant(owner - first_tenant)
+    and @usage().has_block(owner, block.start, block.end)
+  claim is_discarded(old self, self, owner, block) and @books.is_valid(@tables())
+
+  proof usages.block_has_one_owner(@usage(), bookkeeper, 0, @bookkeeping_bytes / cell_bytes)
+  proof usages.block_has_one_owner(@usage(), owner, block.start, block.end)
+  prove block.start * cell_bytes >= @bookkeeping_bytes
   @memory[block.start * cell_bytes..block.end * cell_bytes].fill(0)
   prove @memory[..@bookkeeping_bytes] == (old self).tables()
   search.remove_block(@books, edit @memory[..@bookkeeping_bytes], owner, block)
@@ -237,7 +299,20 @@ pub fn Allocator.block(self, tenant: Int, offset: Int) -> edit [u8]? {
 
 // Returns a tenant's account, in constant time.
 pub fn Allocator.account(self, tenant: Int) -> Account fails Refusal {
+  spec exact = @statement(tenant)
+
+  claim never allocates
+  claim if @is_tenant(tenant) { succeeds } else { fails :unknown_tenant }
+  claim if succeeds {
+    result.blocks == exact.blocks
+      and result.bytes == exact.bytes
+      and result.row_bytes == exact.row_bytes
+      and result.footprint == exact.footprint
+      and result.limit == @limit(tenant)
+  }
+
   owner = @owner_for(tenant) else fail :unknown_tenant
+  proof account_is_exact(self, tenant)
   accounts = @books.accounts
   Account {
     blocks: accounts.total(@tables(), owner, :blocks),
@@ -252,10 +327,27 @@ pub fn Allocator.account(self, tenant: Int) -> Account fails Refusal {
 // nothing and reserves nothing.
 pub fn Allocator.set_limit(edit self, tenant: Int, limit: Int?) fails Refusal {
   claim never allocates
+  claim (fails :unknown_tenant) == not @is_tenant(tenant)
+  claim (fails :bad_limit) == (@is_tenant(tenant) and (limit else 0) < 0)
+  claim succeeds == (@is_tenant(tenant) and (limit else 0) >= 0)
+  claim if fails { identical(self, old self) }
+
+  // Only that limit changes.
+  claim if succeeds {
+    every other in 0..@tenants {
+      @limit(other) == (if other == tenant { limit } else { (old self).limit(other) })
+        and @statement(other) == (old self).statement(other)
+    }
+  }
+
+  claim is_handed_over(old self, self, 0, 0, :nobody)
+  claim @memory[@bookkeeping_bytes..] == (old @memory)[@bookkeeping_bytes..]
 
   owner = @owner_for(tenant) else fail :unknown_tenant
   if limit is some(bytes) and bytes < 0 { fail :bad_limit }
-  @books.accounts.set_limit(edit @memory[..@bookkeeping_bytes], owner, limit)
+  @books.set_limit(edit @memory[..@bookkeeping_bytes], owner, limit)
+  proof every_account_is_exact(old self)
+  proof every_account_is_exact(self)
 }
 
 // The bytes spent on separation, which are those of the empty rows near any row with data.

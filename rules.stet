@@ -7,7 +7,7 @@ pub spec type Holder = nobody | bookkeeping | tenant(Int)
 
 pub spec fn Allocator.is_tenant(self, tenant: Int) -> Bool { 0 <= tenant < @tenants }
 
-// Whose block a byte is in. `new`, `allocate` and `free` each claim what they do to this.
+// Whose block a byte is in. Each call that may edit the allocator claims what it does to this.
 pub spec fn Allocator.holder(self, at: Int) -> Holder {
   if 0 <= at < @memory.size { holder_for(@usage().holder(at / cell_bytes)) } else { :nobody }
 }
@@ -37,6 +37,13 @@ pub spec fn Allocator.is_free(self, offset: Int, size: Int) -> Bool {
     and every at in offset..offset + size { @holder(at) == :nobody }
 }
 
+pub spec fn has_same_setup(before: Allocator, after: Allocator) -> Bool {
+  after.device == before.device
+    and after.distance == before.distance
+    and after.tenants == before.tenants
+    and after.bookkeeping_bytes == before.bookkeeping_bytes
+}
+
 // One range of bytes has a new holder. Every other byte has the same one, and every block that
 // starts outside the range is as it was, and so is the setup.
 pub spec fn is_handed_over(
@@ -46,10 +53,7 @@ pub spec fn is_handed_over(
   size: Int,
   holder: Holder,
 ) -> Bool {
-  after.device == before.device
-    and after.distance == before.distance
-    and after.tenants == before.tenants
-    and after.bookkeeping_bytes == before.bookkeeping_bytes
+  has_same_setup(before, after)
     and (every at in 0..before.memory.size {
       after.holder(at) == if offset <= at < offset + size { holder } else { before.holder(at) }
     })
@@ -61,6 +65,36 @@ pub spec fn is_handed_over(
         }
       }
     }
+}
+
+// All of one tenant's bytes are wiped and are nobody's. Everyone else has the same bytes, with the
+// same contents, in the same blocks.
+pub spec fn is_evicted(before: Allocator, after: Allocator, tenant: Int) -> Bool {
+  opaque
+
+  has_same_setup(before, after)
+    and (every at in 0..before.memory.size {
+      if before.holder(at) == :tenant(tenant) {
+        after.holder(at) == :nobody and after.memory[at] == 0
+      } else {
+        after.holder(at) == before.holder(at)
+          and (at < before.bookkeeping_bytes or after.memory[at] == before.memory[at])
+      }
+    })
+    and are_others_blocks_kept(before, after, tenant)
+}
+
+pub spec fn are_others_blocks_kept(before: Allocator, after: Allocator, tenant: Int) -> Bool {
+  opaque
+
+  every other in 0..before.tenants {
+    every start in 0..before.memory.size {
+      every length in 0..before.memory.size + 1 {
+        other == tenant
+          or after.has_block(other, start, length) == before.has_block(other, start, length)
+      }
+    }
+  }
 }
 
 // Whether heavy use of one byte's row could disturb another byte.
@@ -130,6 +164,89 @@ pub spec fn Allocator.is_guard(self, bank: Int, row: Int) -> Bool {
 pub spec fn Allocator.guard_row_count(self) -> Int {
   range_list(0, @device.rows)
     .sum(row => range_list(0, @device.banks).count(bank => @is_guard(bank, row)))
+}
+
+// A tenant's account, as it's worked out from the bytes that it holds.
+pub spec data Statement { blocks: Int, bytes: Int, row_bytes: Int, footprint: Int }
+
+pub spec fn Allocator.statement(self, tenant: Int) -> Statement {
+  opaque
+
+  Statement {
+    blocks: range_list(0, @memory.size).count(at => @block_size(tenant, at) > 0),
+    bytes: range_list(0, @memory.size).count(at => @holder(at) == :tenant(tenant)),
+    row_bytes: @rows_near(tenant, 0, 0, 0) * @device.row_bytes,
+    footprint: @footprint_with(tenant, 0, 0),
+  }
+}
+
+// What a tenant's footprint would be, if it had a range of bytes as well.
+pub spec fn Allocator.footprint_with(self, tenant: Int, offset: Int, size: Int) -> Int {
+  @rows_near(tenant, offset, size, @distance) * @device.row_bytes
+}
+
+// Counts the rows that are within some distance of a tenant's data or of a range of bytes.
+pub spec fn Allocator.rows_near(self, tenant: Int, offset: Int, size: Int, distance: Int) -> Int {
+  opaque
+
+  range_list(0, @device.banks).sum(bank => @rows_near_in(tenant, offset, size, distance, bank))
+}
+
+pub spec fn Allocator.rows_near_in(
+  self,
+  tenant: Int,
+  offset: Int,
+  size: Int,
+  distance: Int,
+  bank: Int,
+) -> Int {
+  range_list(0, @device.rows).count(row => @is_near(tenant, offset, size, distance, bank, row))
+}
+
+pub spec fn Allocator.is_near(
+  self,
+  tenant: Int,
+  offset: Int,
+  size: Int,
+  distance: Int,
+  bank: Int,
+  row: Int,
+) -> Bool {
+  opaque
+
+  (any other in 0..@device.rows {
+    (other - row).abs() <= distance and @has_data_of(:tenant(tenant), bank, other)
+  })
+    or any at in offset..offset + size {
+      @device.bank_of(at) == bank and (@device.row_of(at) - row).abs() <= distance
+    }
+}
+
+// `new` and `set_limit` claim what they do to this, and the other calls that they leave it alone.
+pub spec fn Allocator.limit(self, tenant: Int) -> Int? {
+  if @is_tenant(tenant) { @ledger().accounts.limit(u32(first_tenant + tenant)) } else { none }
+}
+
+// A tenant may go from its footprint to one that's at most its limit, or is no larger.
+pub spec fn Allocator.permits(self, tenant: Int, footprint: Int) -> Bool {
+  limit = @limit(tenant) else return true
+  footprint <= limit or footprint <= @statement(tenant).footprint
+}
+
+pub spec fn Allocator.is_allowed_place(self, tenant: Int, offset: Int, size: Int) -> Bool {
+  opaque
+
+  @is_safe_place(tenant, offset, size) and @permits(tenant, @footprint_with(tenant, offset, size))
+}
+
+// Every limit is as it was, and so is every account but that of the tenant who was served, if any.
+pub spec fn are_accounts_kept(before: Allocator, after: Allocator, served: Int?) -> Bool {
+  opaque
+
+  every tenant in 0..before.tenants {
+    after.limit(tenant) == before.limit(tenant)
+      and (tenant == served or after.statement(tenant) == before.statement(tenant))
+  }
 }
 
 // Every byte of a block is its tenant's, and none is in another block.

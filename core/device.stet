@@ -95,11 +95,22 @@ pub fn Device.striped(banks: Int, rows: Int, row_bytes: Int, stripe_bytes: Int) 
 
 pub fn Device.band_bytes(self) -> Int { @banks * @row_bytes }
 
-// Within a band, the banks come in the same order again after this many bytes.
-pub fn Device.period_bytes(self) -> Int {
-  var used = u64(cell_bytes - 1)
-  for mask in @bank_masks { used |= mask & u64(@band_bytes() - 1) }
-  1 << used.bit_width()
+// Within a band, the banks come in the same order again after this many cells.
+pub fn Device.period_cells(self) -> Int {
+  claim @has_period(result)
+
+  in_band = u64(@band_bytes() - 1)
+  var highest = u64(cell_bytes - 1)
+  for done, mask in @bank_masks {
+    invariant cell_bytes - 1 <= highest <= in_band
+      and every bit in 0..done { @bank_masks[bit] & in_band <= highest }
+
+    highest = max(highest, mask & in_band)
+  }
+
+  bytes = u64(1) << highest.bit_width()
+  proof masks_have_a_period(self, bytes)
+  Int(bytes / cell_bytes)
 }
 
 // The device's size in bytes.
@@ -177,6 +188,16 @@ pub spec fn Device.cell_count(self) -> Int {
   proof unfold @band_cells()
 
   @band_start(@rows)
+}
+
+pub spec fn Device.has_period(self, cells: Int) -> Bool {
+  opaque
+
+  claim not result or cells > 0
+
+  cells > 0 and every cell in 0..@cell_count() - cells {
+    @band_of(cell + cells) != @band_of(cell) or @bank_of_cell(cell + cells) == @bank_of_cell(cell)
+  }
 }
 
 // The lowest few bits of an offset's bank.

@@ -68,6 +68,7 @@ test "the shapes that are tried have the lowest full price of any place" {
     lowest = min(lowest, rows.size + 2 * books.bands.distance * banks.size)
   }
 
-  expect is_any_shape_affordable(books, [], lowest, size)
-  expect not is_any_shape_affordable(books, [], lowest - 1, size)
+  memory = List.filled(layout.size, u8(0))
+  expect is_any_shape_affordable(books, memory, lowest, size)
+  expect not is_any_shape_affordable(books, memory, lowest - 1, size)
 }

@@ -7,7 +7,7 @@ part proofs/runs
 import ./bands { BandMap, BandRange }
 import ./books { Books }
 import ./device as mapping
-import ./stripes { Banks, all_cells }
+import ./stripes { Banks, all_cells, highest_bit }
 import ./trees { unknown }
 import ./usage { Rule, Usage }
 

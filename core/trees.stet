@@ -179,12 +179,30 @@ pub fn Trees.first_fit(self, memory: [u8], tree: Int, kind: Kind, cells: Int, fr
 
 // Returns the lowest node from `from` on, whatever its limits are.
 pub fn Trees.first_from(self, memory: [u8], tree: Int, from: Int) -> Int? {
+  spec forest = @forest(memory)
+
+  proved require @end <= memory.size and forest.is_valid() and 0 <= tree < @count and from >= 0
+  claim if result is some(node) { from <= node and forest.has(tree, node) }
+  claim every node in from..(result else @nodes) { not forest.has(tree, node) }
+
   var at = @root(memory, tree), lowest = no_link
+  spec var place = Place { tree, low: 0, high: @nodes + 1 }
+  proof root_spans_its_tree(forest, tree)
   while at != no_link {
+    invariant forest.spans(at, place) and place.tree == tree and place.low <= from
+    invariant if lowest == no_link {
+      place.high == @nodes + 1
+    } else {
+      place.high == lowest and lowest > from and forest.has(tree, lowest - 1)
+    }
+
+    proof children_split_a_span(forest, at, place)
+    spec place = if at > from { Place { ..place, high: at } } else { Place { ..place, low: at } }
     if at > from { lowest = at }
     at = @get(memory, at, if at > from { left } else { right })
   }
 
+  proof children_split_a_span(forest, at, place)
   if lowest == no_link { none } else { lowest - 1 }
 }
 

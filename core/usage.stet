@@ -7,6 +7,7 @@ import ./cells { CellMap, Span, is_flipped }
 import ./device as mapping { Device }
 import ./layout { u32_at }
 import ./owners { Owner, are_near, entry_bytes, may_be_near, nobody }
+import ./proofs/counting
 import ./stripes { Banks, all_cells }
 
 pub spec data OwnerMap { banks: Int, rows: Int, bytes: [u8] }
@@ -38,6 +39,35 @@ pub spec fn OwnerMap.is_separated(self, distance: Int) -> Bool {
   }
 }
 
+// Whether a row is within some distance of one of an owner's, in the same bank.
+pub spec fn OwnerMap.is_near(self, owner: Owner, bank: Int, row: Int, distance: Int) -> Bool {
+  opaque
+
+  any other in 0..@rows { are_near(row, other, distance) and @at(bank, other) == owner }
+}
+
+pub spec fn OwnerMap.footprint_in(self, owner: Owner, bank: Int, distance: Int) -> Int {
+  range_list(0, @rows).count(row => @is_near(owner, bank, row, distance))
+}
+
+pub spec fn OwnerMap.footprint(self, owner: Owner, distance: Int) -> Int {
+  opaque
+
+  range_list(0, @banks).sum(bank => @footprint_in(owner, bank, distance))
+}
+
+// How many of a bank's rows in a range are outside an owner's footprint.
+pub spec fn OwnerMap.outside(
+  self,
+  owner: Owner,
+  bank: Int,
+  from: Int,
+  to: Int,
+  distance: Int,
+) -> Int {
+  range_list(max(from, 0), min(to, @rows)).count(row => not @is_near(owner, bank, row, distance))
+}
+
 pub spec data Usage { device: Device, distance: Int, cells: CellMap, owners: OwnerMap }
 
 pub spec fn Usage.row_owner(self, cell: Int) -> Owner {
@@ -47,6 +77,27 @@ pub spec fn Usage.row_owner(self, cell: Int) -> Owner {
 // Whose block a cell is in.
 pub spec fn Usage.holder(self, cell: Int) -> Owner {
   if @cells.is_used(cell) { @row_owner(cell) } else { nobody }
+}
+
+// How many rows an owner's footprint would gain with just this one.
+pub spec fn Usage.row_price(self, owner: Owner, bank: Int, row: Int) -> Int {
+  @owners.outside(owner, bank, row - @distance, row + @distance + 1, @distance)
+}
+
+pub spec fn Usage.starts_block(self, owner: Owner, cell: Int) -> Bool {
+  @cells.is_start(cell) and @holder(cell) == owner
+}
+
+pub spec fn Usage.block_count(self, owner: Owner) -> Int {
+  opaque
+
+  range_list(0, @device.cell_count()).count(cell => @starts_block(owner, cell))
+}
+
+pub spec fn Usage.cell_count(self, owner: Owner) -> Int {
+  opaque
+
+  range_list(0, @device.cell_count()).count(cell => @holder(cell) == owner)
 }
 
 pub spec fn Usage.has_block(self, owner: Owner, start: Int, end: Int) -> Bool {
@@ -138,8 +189,13 @@ pub spec fn are_other_blocks_kept(before: Usage, after: Usage, block: Span) -> B
 }
 
 // Which rows a search may use: an owner's own, those of some banks that are safe for it, those that
-// are neither held nor guards, or a set of banks for each band.
-pub spec type Rule = own(Owner) | safe(Owner, Banks) | open | listed([Banks])
+// are neither held nor guards, a set of banks for each band, or the safe ones up to some price.
+pub spec type Rule =
+  | own(Owner)
+  | safe(Owner, Banks)
+  | open
+  | listed([Banks])
+  | affordable(Owner, Int)
 
 pub spec fn Usage.allows(self, rule: Rule, bank: Int, row: Int) -> Bool {
   match rule {
@@ -147,6 +203,8 @@ pub spec fn Usage.allows(self, rule: Rule, bank: Int, row: Int) -> Bool {
     :safe(owner, banks) => has_bit(banks, bank) and @owners.is_clear(owner, bank, row, @distance)
     :open => @owners.is_clear(nobody, bank, row, @distance)
     :listed(banks) => has_bit(banks.get(row) else 0, bank)
+    :affordable(owner, rows) =>
+      @owners.is_clear(owner, bank, row, @distance) and @row_price(owner, bank, row) <= rows
   }
 }
 

@@ -34,7 +34,7 @@ pub proof fn blank_is_valid(bands: Bands, memory: [u8]) {
 }
 
 // The lowest bits of a word, counted one at a time.
-proof fn ones_are_counted(word: u64, bits: Int) {
+pub proof fn ones_are_counted(word: u64, bits: Int) {
   require 0 <= bits <= 64
   claim range_list(0, bits).count(bit => has_bit(word, bit)) == low_ones(word, bits)
 
@@ -44,7 +44,7 @@ proof fn ones_are_counted(word: u64, bits: Int) {
   }
 }
 
-spec fn low_ones(word: u64, bits: Int) -> Int {
+pub spec fn low_ones(word: u64, bits: Int) -> Int {
   require 0 <= bits <= 64
 
   if bits == 64 { word.count_ones() } else { (word & ~(u64.max_value() <<% bits)).count_ones() }

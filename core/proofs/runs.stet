@@ -41,12 +41,6 @@ proof fn lowest_run(free: u64, after: u64) {
   } by bits
 }
 
-proof fn highest_bit(bits: u64) {
-  require bits != 0
-  claim has_bit(bits, 63 - bits.leading_zeros()) by bits
-  claim every bit in 0..64 { bit < 64 - bits.leading_zeros() or not has_bit(bits, bit) } by bits
-}
-
 proof fn gap_is_measured(usage: Usage, rule: Rule, from: Int, done: Int, to: Int, most: Int) {
   require have_ended(usage, rule, from, done, most),
     every cell in done..to { not usage.is_usable(rule, cell) }

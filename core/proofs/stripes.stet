@@ -91,3 +91,9 @@ pub proof fn sets_combine(a: u64, b: u64) {
 
   claim every bit in 0..64 { has_bit(a ^ b, bit) == (has_bit(a, bit) != has_bit(b, bit)) }
 }
+
+pub proof fn highest_bit(bits: u64) {
+  require bits != 0
+  claim has_bit(bits, 63 - bits.leading_zeros()) by bits
+  claim every bit in 0..64 { bit < 64 - bits.leading_zeros() or not has_bit(bits, bit) } by bits
+}

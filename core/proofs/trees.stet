@@ -245,6 +245,53 @@ proof fn children_are_members(forest: Forest, tree: Int, link: Int) {
   }
 }
 
+// The subtree at a link has all of a place's nodes.
+spec fn Forest.spans(self, at: Int, place: Place) -> Bool {
+  opaque
+
+  0 <= place.tree < @trees and 0 <= place.low < place.high <= @nodes + 1 and any shape: Shape {
+    @fits(shape) and @is_subtree(shape, at, @get(at, parent), place)
+  }
+}
+
+proof fn root_spans_its_tree(forest: Forest, tree: Int) {
+  spec place = Place { tree, low: 0, high: forest.nodes + 1 }
+
+  require forest.is_valid(), 0 <= tree < forest.trees
+
+  claim forest.spans(forest.root(tree), place)
+
+  prove every shape: Shape {
+    if forest.fits(shape) { forest.spans(forest.root(tree), place) }
+  } by {
+    prove forest.fits_root(shape, tree)
+  }
+}
+
+proof fn children_split_a_span(forest: Forest, at: Int, place: Place) {
+  spec is_split = if at == no_link {
+    every link in place.low + 1..place.high { not forest.has(place.tree, link - 1) }
+  } else {
+    1 <= at <= forest.nodes
+      and forest.has(place.tree, at - 1)
+      and forest.spans(forest.get(at, left), Place { ..place, high: at })
+      and forest.spans(forest.get(at, right), Place { ..place, low: at })
+  }
+
+  require forest.spans(at, place)
+
+  claim is_split
+
+  prove every shape: Shape {
+    if forest.fits(shape) and forest.is_subtree(shape, at, forest.get(at, parent), place) {
+      is_split
+    }
+  } by {
+    shape_has_members(forest, shape)
+    prove at == no_link or forest.fits_at(shape, at)
+  }
+}
+
 pub proof fn members_are_nodes(forest: Forest) {
   require forest.is_valid()
   claim every tree: Int {
