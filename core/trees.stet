@@ -187,7 +187,6 @@ pub fn Trees.first_from(self, memory: [u8], tree: Int, from: Int) -> Int? {
 
   var at = @root(memory, tree), lowest = no_link
   spec var place = Place { tree, low: 0, high: @nodes + 1 }
-  proof root_spans_its_tree(forest, tree)
   while at != no_link {
     invariant forest.spans(at, place) and place.tree == tree and place.low <= from
     invariant if lowest == no_link {

@@ -742,9 +742,7 @@ pub proof fn own_rows_are_free(usage: Usage, owner: Owner, start: Int, end: Int)
   claim price(usage, owner, start, end) <= 0
 
   nothing_costs_nothing(usage, owner, end)
-  prove every cell in start..end { usage.row_owner(cell) == owner } by {
-    prove usage.is_usable(:own(owner), cell)
-  }
+  prove every cell in start..end { usage.row_owner(cell) == owner }
 
   price_is_at_most(usage, owner, start, end, owner, end, end)
 }

@@ -254,20 +254,6 @@ spec fn Forest.spans(self, at: Int, place: Place) -> Bool {
   }
 }
 
-proof fn root_spans_its_tree(forest: Forest, tree: Int) {
-  spec place = Place { tree, low: 0, high: forest.nodes + 1 }
-
-  require forest.is_valid(), 0 <= tree < forest.trees
-
-  claim forest.spans(forest.root(tree), place)
-
-  prove every shape: Shape {
-    if forest.fits(shape) { forest.spans(forest.root(tree), place) }
-  } by {
-    prove forest.fits_root(shape, tree)
-  }
-}
-
 proof fn children_split_a_span(forest: Forest, at: Int, place: Place) {
   spec is_split = if at == no_link {
     every link in place.low + 1..place.high { not forest.has(place.tree, link - 1) }
@@ -288,7 +274,6 @@ proof fn children_split_a_span(forest: Forest, at: Int, place: Place) {
     }
   } by {
     shape_has_members(forest, shape)
-    prove at == no_link or forest.fits_at(shape, at)
   }
 }
 
