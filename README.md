@@ -1,5 +1,5 @@
 # guardrows
-An allocator that keeps different tenants' data apart by empty memory rows. In the device that it manages, heavy use of one row can disturb the rows beside it, and consecutive addresses are scattered among banks. You give it that mapping and a distance. It hands out ordinary offsets, and leaves that many empty *guard rows* between any two tenants in a bank. Its own bookkeeping is in the device too, and is guarded like another tenant.
+An allocator that keeps different tenants' data apart by empty memory rows. In the device that it manages, heavy use of one row can disturb the rows beside it, and consecutive addresses are scattered among banks. You give it that mapping and a distance. It hands out ordinary offsets, and leaves that many empty *guard rows* between any two tenants in a bank. Its own bookkeeping is in the device too, and is guarded like another tenant. The host can read each tenant's account, limit how much it ties up, and evict it.
 
 Add it with `stet add DIR local/guardrows`, where DIR is this folder. A program that writes to a block has to keep the allocator's claims too. That needs no steps of yours, but your first `stet prove` takes a minute or two.
 
@@ -17,6 +17,15 @@ fn main() {
   Console.print("{heap.is_safe(3, offset, 100)} {heap.is_safe(4, offset, 100)}")  // true false
   Console.print("{heap.guard_bytes()} bytes are spent on guards")
   heap.free(3, offset)
+
+  // Tenant 5 may tie up 8 rows. A small block takes one, and two guards on each side.
+  heap.set_limit(5, 65_536)
+  _ = heap.allocate(5, 100)
+  Console.print("{heap.account(5).footprint} bytes are tied up")  // 40960
+
+  // This would take a row and its guards in several banks.
+  _ = heap.allocate(5, 4096) catch :over_limit { Console.print("tenant 5 is at its limit") }
+  Console.print("{heap.evict(5)} block was evicted")  // 1
 }
 ```
 
@@ -26,14 +35,19 @@ fn main() {
 | `Device.striped(banks, rows, row_bytes, stripe_bytes)` | Describes one with a typical set of masks. |
 | `device.locate(offset)` | Returns an offset's bank and row. |
 | `Allocator.new(device, distance, tenants)` | Makes the device's memory, which the allocator owns. Tenants are numbered from 0. |
-| `allocate(tenant, size)` | Returns a block's offset. Offsets and sizes are multiples of 64, and the size is rounded up. It fails with `:no_room` only if there's no safe place. |
+| `allocate(tenant, size)` | Returns a block's offset. Offsets and sizes are multiples of 64, and the size is rounded up. It fails with `:no_room` only if there's no safe place, and with `:over_limit` only if there is one but the tenant's limit allows none. |
 | `free(tenant, offset)` | Wipes and frees a block, or fails with `:not_a_block` if that tenant has none there. |
 | `block(tenant, offset)` | Returns a block's bytes, to read or write. `device_memory()` has the whole device, to read. |
+| `account(tenant)` | Returns a tenant's `blocks`, their `bytes` as rounded up, the `row_bytes` of its rows, its `footprint` and its `limit`, in constant time. |
+| `set_limit(tenant, limit)` | Caps a tenant's footprint at a number of bytes, or removes the cap if that's `none`. A negative one fails with `:bad_limit`. |
+| `evict(tenant)` | Wipes and frees all of a tenant's blocks, and returns how many there were. Its limit stays. |
 | `guard_bytes()` | Returns the bytes spent on separation, in constant time. `bookkeeping_bytes` is counted apart. |
 | `is_safe(tenant, offset, size)` | The local check, for a real or proposed placement. It reads the owners of `2 * distance + 1` rows for each row under the range. |
 | `row_use(bank, row)` | Says whether a row is open, a guard, the bookkeeping's or a tenant's. |
 
-A device can have up to 64 banks and 2^30 rows in all. Banks and row sizes are powers of two, a row is from 64 bytes to 16 MiB, and one row from each bank must add up to at least 4 KiB. The bookkeeping takes about 70 bytes for each row, 8 for each tenant and 0.4% of the device. So `Allocator.new` always refuses rows of 64 bytes, and it spends over half of a device with rows of 128. It takes the whole device from the host's memory, and if the host can't give that much, the program stops.
+A tenant's *footprint* is the bytes of the rows that hold its data, and of every row within the distance of those in the same bank. A tenant starts with no limit. A limit reserves nothing, and lowering one frees nothing.
+
+A device can have up to 64 banks and 2^30 rows in all. Banks and row sizes are powers of two, a row is from 64 bytes to 16 MiB, and one row from each bank must add up to at least 4 KiB. The bookkeeping takes about 70 bytes for each row, 44 for each tenant and 0.4% of the device. So `Allocator.new` always refuses rows of 64 bytes, and it spends over half of a device with rows of 128. It takes the whole device from the host's memory, and if the host can't give that much, the program stops.
 
 `stet build demo/main.stet -o tmp/demo && tmp/demo` draws the rows as tenants come and go. Here # is the bookkeeping, and - is a guard:
 
@@ -46,6 +60,8 @@ A device can have up to 64 banks and 2^30 rows in all. Banks and row sizes are p
 1. In rows that its tenant already has.
 2. In new rows beside those, so that the guard just moves out. A small tenant grows along its own banks, and a larger one across all of them.
 3. In a new territory. A newcomer settles right behind someone's guard, and shares it. A tenant who was hemmed in leaves room for three times what it has, and grows down to its neighbor's guard.
+
+A place is *allowed* if it's safe, and the footprint would then be at most the tenant's limit, or no larger than it was. If the place above isn't allowed, the block goes to one that is: near the tenant's rows, or else at an end of the device, where fewer guards are needed, or else anywhere. core/allowed.stet has that search.
 
 A row is given up with its last block, and so is any guard that only it needed. Blocks never move. core/search.stet is the place to start reading, and `stet doc core/search.stet --code` prints it without its proofs.
 
@@ -67,17 +83,27 @@ Three things make calls slower than the table shows:
 - **Large rows.** A search reads through one row from every bank. With 16 banks and 1 MiB rows, a small block takes about 30 µs.
 - **Many long gaps.** Free gaps of 32 or more rows in every bank are measured again by each search that they're too short for. On an 8 GiB device with a thousand gaps of 2 MiB, a larger block takes about 2 ms.
 
+**At a limit.** On the same device, with 64 tenants at limits of 8 MiB, refusing a block of 64 bytes to 1 MiB takes 30 to 60 µs on average. `stet build test/limit_time.stet -o tmp/limit_time && tmp/limit_time` measures that, for five ways of filling the limits. The time goes by how many bands are near the tenant's rows, and it's longer in these cases:
+- **Lone rows.** A tenant with 190 single rows, all far apart, is refused in 0.4 ms if it's right at its limit. If it has some rows to spare, but too few, that's 0.2 to 3 ms, and 6 ms for the worst size that was found.
+- **A long distance, or a huge block.** A refusal takes about 20 ms at a distance of 1000, and 6 ms for a block of 256 MiB.
+- **A fragmented device.** If the limit would allow the block in open space, but the open space that's left is all the wrong shape, every band is read.
+
+An eviction reads only the bands where its tenant has rows, and takes about as long as freeing its blocks in the order of their offsets. For 64-byte blocks that's 0.2 µs each, or 3 µs with 1 MiB rows.
+
 ## What's proved, and what's tested
 **Proved,** for every device, distance and series of calls. These are about the bytes of blocks, and the banks and rows that `device.locate` gives for them.
 - **The mapping.** `locate` follows the masks and sizes that were given to `Device.new`.
 - **Separation.** Two bytes of different tenants in one bank are always more than `distance` rows apart. The bookkeeping counts as a tenant, and all of its tables are in its own bytes.
 - **A block is its tenant's alone.** It overlaps no other. `block` and `free` work exactly when that tenant has a block at that offset. No call changes another block's bytes, and a write to a block changes nothing outside it.
 - **Own rows come first.** If a block fits in rows that have its tenant's data, `allocate` puts it in those rows.
-- **A refusal means no safe place.** `allocate` fails with `:no_room` only if no multiple of 64 has enough free bytes that are all safe for the tenant. Otherwise a valid request gets such a place. A refusal changes no block, and so no row or count.
+- **A refusal means no safe place.** `allocate` fails with `:no_room` only if no multiple of 64 has enough free bytes that are all safe for the tenant. Otherwise a valid request gets such a place, unless its tenant's limit allows none. A refusal changes no block or account, and so no row or count.
 - **Guards hold nothing.** Every byte of a guard row is 0 and in no block, and `free` wipes its block.
 - **`guard_bytes` is exact.** It's `row_bytes` for each empty row that's within the distance of a row with data, so a guard is given back as soon as nobody needs it. `row_use` is exact too.
 - **`is_safe` is exact.** It's true just when the tenant exists, the range is in the device and isn't empty, and none of its bytes is within the distance of anyone else's.
-- `allocate` and `free` take no memory from the host's heap.
+- **An account is exact.** Its four totals are those of the bytes that the tenant holds, and its limit is the last one set. No call for another tenant changes it, and nor does a write to a block.
+- **A limit holds.** `allocate` never raises a footprint to more than its limit, and no other call raises one at all. It fails with `:over_limit` only if there's a safe place and none is allowed.
+- **An eviction is complete.** It returns the number of the tenant's blocks, and leaves all of their bytes 0 and nobody's. The tenant has no rows, and keeps its limit. Everyone else has the same blocks, with the same contents.
+- `allocate`, `free`, `account`, `set_limit` and `evict` take no memory from the host's heap.
 
 The claims are on the calls in guardrows.stet, and in rules.stet, which also defines their words. proved.stet has the one about writes. The lemmas are in core/proofs/.
 
@@ -87,7 +113,9 @@ The claims are on the calls in guardrows.stet, and in rules.stet, which also def
 
 **Only tested:**
 - That calls return. tests/rules.tests holds random steps to a plain version of the rules, on random masks and distances, and test/large.stet fills devices with the largest rows, the most banks and a million tenants.
-- That a repeated refusal costs at most a few times as much as making the local check on every row. test/search_time.stet times that on random devices, distances and layouts, and fails at 50 times.
+- That a repeated `:no_room` costs at most a few times as much as making the local check on every row. test/search_time.stet times that on random devices, distances and layouts, and fails at 50 times.
+- That a refusal at a limit takes under a millisecond on average, and that an eviction's time doesn't go by the size of the device. test/limit_time.stet times both.
+- That a block goes where it would with no limit, whenever that's allowed. It's proved of the function that chooses, but only tested of `allocate`.
 - Which devices and setups are refused, how large the bookkeeping is, that the accepted masks give every row `row_bytes` bytes, and which masks `Device.striped` picks.
 - Which safe place is chosen when the tenant's rows have no room: that territories grow before new ones start, that neighbors share guards, and how few guards are needed. That's a heuristic, and doesn't always need the fewest.
 

@@ -3,7 +3,7 @@
 // Heavy use of one row of a Device can disturb the rows beside it in the same bank. An Allocator
 // hands out ordinary ranges of offsets, and leaves `distance` empty rows between any two rows that
 // have different tenants' data. Its own bookkeeping is in the device too, and is kept apart in the
-// same way.
+// same way. The host can read each tenant's account, limit its footprint, and evict it.
 
 pub module
 
