@@ -84,7 +84,7 @@ Three things make calls slower than the table shows:
 - **Many long gaps.** Free gaps of 32 or more rows in every bank are measured again by each search that they're too short for. On an 8 GiB device with a thousand gaps of 2 MiB, a larger block takes about 2 ms.
 
 **At a limit.** On the same device, with 64 tenants at limits of 8 MiB, refusing a block of 64 bytes to 1 MiB takes 30 to 60 µs on average. `stet build test/limit_time.stet -o tmp/limit_time && tmp/limit_time` measures that, for five ways of filling the limits. The time goes by how many bands are near the tenant's rows, and it's longer in these cases:
-- **Lone rows.** A tenant with 190 single rows, all far apart, is refused in 0.4 ms if it's right at its limit. If it has some rows to spare, but too few, that's 0.2 to 3 ms, and 6 ms for the worst size that was found.
+- **Lone rows.** A tenant with 190 single rows, all far apart, is refused in 0.4 ms if it's right at its limit. If it has some rows to spare, but too few, that's 0.2 to 5 ms, and 7 ms for the worst size that was found.
 - **A long distance, or a huge block.** A refusal takes about 20 ms at a distance of 1000, and 6 ms for a block of 256 MiB.
 - **A fragmented device.** If the limit would allow the block in open space, but the open space that's left is all the wrong shape, every band is read.
 

@@ -38,6 +38,7 @@ pub spec fn is_allowed(ledger: Ledger, owner: Owner, start: Int, end: Int) -> Bo
 pub fn choose_place(books: Books, memory: [u8], owner: Owner, preferred: Int, size: Int) -> Int? {
   spec ledger = books.ledger(memory)
 
+  require memory.size >= books.end
   proved require books.is_valid(memory) and nobody < owner < books.accounts.count
   proved require ledger.usage.is_place(safe(owner), preferred, preferred + size)
   claim if result is some(start) { is_allowed(ledger, owner, start, start + size) }

@@ -61,7 +61,8 @@ pub fn spare_rows(books: Books, memory: [u8], owner: Owner) -> Int? {
 }
 
 pub fn is_affordable(books: Books, memory: [u8], budget: Budget, span: Span) -> Bool {
-  proved require books.end <= memory.size and span.is_in(books.device) and budget.rows >= 0
+  require memory.size >= books.end
+  proved require span.is_in(books.device) and budget.rows >= 0
   claim result == budget.covers(books.ledger(memory).usage, span.start, span.end - span.start)
 
   start = affordable_start(books, memory, budget, span)
@@ -169,7 +170,8 @@ pub fn first_affordable(
 ) -> Int {
   spec usage = books.ledger(memory).usage
 
-  proved require books.end <= memory.size and budget.rows >= 0 and size > 0
+  require memory.size >= books.end
+  proved require budget.rows >= 0 and size > 0
   proved require starts.start >= 0 and starts.end + size <= books.cells.count + 1
   claim result >= starts.start and (result >= starts.end or budget.covers(usage, result, size))
   claim every start in starts.start..min(result, books.cells.count - size + 1) {
