@@ -39,6 +39,21 @@ fn fill_and_empty(device: Device, distance: Int, tenants: Int) {
   if evicted != blocks.count(block => block.tenant % 2 == 0) { panic("an eviction missed a block") }
 
   if heap.guard_bytes() != guards_at_first { panic("some guards weren't reclaimed") }
+  fill_a_limit(edit heap, tenants - 1, device.size() / 4)
+}
+
+// Takes blocks of half the size each time that one is refused, from one that's as large as the
+// limit.
+fn fill_a_limit(edit heap: Allocator, tenant: Int, limit: Int) {
+  heap.set_limit(tenant, limit)
+  var size = limit
+  while size >= 4096 {
+    _ = heap.allocate(tenant, size) catch :over_limit { size /= 2 }
+  }
+
+  account = heap.account(tenant)
+  if account.footprint > limit { panic("a footprint passed its limit") }
+  if account.bytes < limit / 2 { panic("a tenant was refused long before its limit") }
 }
 
 fn main() {

@@ -92,6 +92,7 @@ test "a tenant who spreads thinly can't shut another out" {
   mib = 1 << 20
   var heap = Allocator.new(Device.striped(16, 2048, 8192, 256), distance: 2, tenants: 3)
   heap.set_limit(0, 16 * mib)
+  kept = each(0, 159)
   for _ in 0..10 {
     var offsets = List<Int>()
     loop {
@@ -101,7 +102,7 @@ test "a tenant who spreads thinly can't shut another out" {
     }
 
     for index, offset in offsets {
-      if index % 160 != 0 { heap.free(0, offset) }
+      if index % 160 != kept { heap.free(0, offset) }
     }
   }
 
