@@ -1,5 +1,8 @@
 # Notes
 
+## Open questions
+- The ticket for `resize` says that a growing block stays where it is whenever the bytes after it are free. That can break rules 1, 3 and 8, which it doesn't name, so on those inputs the rules win and the block moves or is refused. Is that wanted for rule 3? It's read as covering a block that grows, and not just a new one. So a block moves to room in its tenant's rows, if there is any, before it takes a new row to stay.
+
 ## Rules that must always hold
 1. No row with my data is within the distance of a row with anyone else's in the same bank, or shared with anyone. The bookkeeping is someone else.
 2. My block is mine alone. It overlaps no other, keeps what I wrote, and only I can free it, unless the host evicts me.
@@ -11,6 +14,8 @@
 8. No call ever raises my footprint to more than my limit, and I'm refused for my limit only if no place is allowed.
 9. My account is exact, and nothing that another tenant does changes it.
 10. After an eviction, nothing of that tenant's is left in the device's blocks or rows, and everyone else's data is as it was.
+11. After a resize I have one block of the new size in place of the old one, and it keeps what I wrote, up to the smaller of the two sizes.
+12. A refused resize changes nothing, and no resize changes any other block.
 
 ## Other rules
 - A row that's exactly `distance` away is within the distance, so two tenants always have at least `distance` empty rows between them.
@@ -19,7 +24,7 @@
 - The rows at either end of a bank need no guard on their outer side.
 - A distance of 0 leaves no guards, but tenants still never share a row.
 - The bookkeeping is at offset 0, never changes size, and its guards count in `guard_bytes`. It includes the accounts and limits.
-- `free` and `evict` wipe blocks, and `allocate` doesn't clear one a second time.
+- `free`, `evict` and `resize` wipe the bytes that they free, and those aren't cleared a second time when a block gets them.
 - A size of 0 or less is refused with `:bad_size`, and an unknown tenant with `:unknown_tenant`. For those, `is_safe` is false.
 - A negative limit is refused with `:bad_limit`. An unknown tenant is refused before anything else is looked at.
 - `is_safe` is only about distance. It doesn't say whether the range is free, or within a limit.
@@ -29,3 +34,8 @@
 - A request is refused with `:over_limit` if it has safe places but none is allowed, and with `:no_room` if it has none, whatever the limit is.
 - A tenant starts with no limit. Lowering one frees nothing, and a limit reserves nothing, so the limits may add up to more than the device.
 - An evicted tenant keeps its limit, and may allocate again.
+- `resize` refuses an unknown tenant, then an offset where the tenant has no block, and then a bad size.
+- A block that shrinks stays where it is, whatever the limit is.
+- A block that grows stays if the bytes after it are an allowed place, unless they need a new row and the whole block fits elsewhere in its tenant's rows.
+- Otherwise it goes where a new block would while the old one is still held. So the two never overlap, and the limit has to allow both.
+- A resize is refused as that new block would be, except that it's `:over_limit` and not `:no_room` if only the limit keeps the block from growing where it is (rule 6).
