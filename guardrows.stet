@@ -238,6 +238,32 @@ pub fn Allocator.free(edit self, tenant: Int, offset: Int) fails Refusal {
   proof removed_block_adds_nothing(old self, self, tenant, block)
 }
 
+// Gives a block a new size, and returns its offset afterwards. It keeps its contents, up to the
+// smaller of the two sizes, and any added bytes are 0.
+pub fn Allocator.resize(edit self, tenant: Int, offset: Int, size: Int) -> Int fails Refusal {
+  claim never allocates
+
+  owner = @owner_for(tenant) else fail :unknown_tenant
+  block = @find_block(owner, offset) else fail :not_a_block
+  if size <= 0 { fail :bad_size }
+  if size > @memory.size { fail :no_room }
+
+  end = block.start + size.ceil_div(cell_bytes)
+  if end < block.end { @shrink(owner, block, end) }
+  if end <= block.end { return offset }
+
+  moved = @allocate(tenant, size)
+  @memory.copy_items(offset, moved, block.size() * cell_bytes)
+  @discard(owner, block)
+  moved
+}
+
+// The cells from `end` on become a block of their own, which is then freed like any other.
+fn Allocator.shrink(edit self, owner: Owner, block: Span, end: Int) {
+  @books.split_block(edit @memory[..@bookkeeping_bytes], owner, end)
+  @discard(owner, Span { start: end, end: block.end })
+}
+
 // Wipes and frees all of a tenant's blocks, and returns how many there were.
 pub fn Allocator.evict(edit self, tenant: Int) -> Int fails Refusal {
   claim never allocates

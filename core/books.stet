@@ -1,4 +1,4 @@
-// All of the bookkeeping's tables, and the two changes that keep them in step. A row is held from
+// All of the bookkeeping's tables, and the changes that keep them in step. A row is held from
 // when a block first touches it until its last block is removed.
 
 part proofs/books
@@ -378,6 +378,14 @@ pub fn Books.remove_block(self, edit memory: [u8], owner: Owner, block: Span) ->
   @count_block(edit memory, owner, -1, -block.size())
   proof removed_block_is_counted(before, removed, @ledger(memory), owner, block)
   has_released
+}
+
+// Makes two blocks of one. The second starts at a cell.
+pub fn Books.split_block(self, edit memory: [u8], owner: Owner, cell: Int) {
+  proved require @end <= memory.size and owner < @accounts.count and 0 <= cell < @cells.count
+
+  @cells.flip_start(edit memory, cell)
+  @count_block(edit memory, owner, 1, 0)
 }
 
 fn Books.count_block(self, edit memory: [u8], owner: Owner, blocks: Int, cells: Int) {

@@ -189,6 +189,13 @@ fn Cells.flip(self, edit memory: [u8], block: Span) {
   }
 }
 
+// Splits a block at a cell, or joins the one that starts there to the one before it.
+pub fn Cells.flip_start(self, edit memory: [u8], cell: Int) {
+  proved require 0 <= cell < @count and @end <= memory.size
+
+  @set_starts(edit memory, cell >> 6, @starts(memory, cell >> 6) ^ bit_of(cell))
+}
+
 fn Cells.set_used(self, edit memory: [u8], word: Int, bits: u64) {
   proved require 0 <= word < @count / 64 and @end <= memory.size
   claim only_changed(old memory, memory, @at, @end)
