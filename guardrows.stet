@@ -239,7 +239,8 @@ pub fn Allocator.free(edit self, tenant: Int, offset: Int) fails Refusal {
 }
 
 // Gives a block a new size, and returns its offset afterwards. It keeps its contents, up to the
-// smaller of the two sizes, and any added bytes are 0.
+// smaller of the two sizes, and any added bytes are 0. One that can't grow where it is moves to
+// where a new block would go.
 pub fn Allocator.resize(edit self, tenant: Int, offset: Int, size: Int) -> Int fails Refusal {
   claim never allocates
 
@@ -252,10 +253,39 @@ pub fn Allocator.resize(edit self, tenant: Int, offset: Int, size: Int) -> Int f
   if end < block.end { @shrink(owner, block, end) }
   if end <= block.end { return offset }
 
-  moved = @allocate(tenant, size)
-  @memory.copy_items(offset, moved, block.size() * cell_bytes)
+  // Free cells aren't enough to grow into. They're held to the same rules as a new block's.
+  extra = Span { start: block.end, end }
+  is_safe = search.is_safe_place(@books, @tables(), owner, extra)
+  is_allowed = is_safe and allowed.limit_allows(@books, @tables(), owner, extra)
+  if is_allowed and not @would_skip_own_rows(owner, block, end) {
+    @extend(owner, block, end)
+    return offset
+  }
+
+  // If the block could safely stay, then it isn't room that's lacking.
+  @move(owner, block, size) catch :no_room {
+    fail if is_safe { Refusal.over_limit } else { :no_room }
+  }
+}
+
+// Whether a block would need a new row to reach `end`, though it would fit in its owner's rows.
+fn Allocator.would_skip_own_rows(edit self, owner: Owner, block: Span, end: Int) -> Bool {
+  not search.is_own_place(@books, @tables(), owner, Span { start: block.end, end })
+    and search.has_own_place(@books, edit @memory[..@bookkeeping_bytes], owner, end - block.start)
+}
+
+// The cells up to `end` are added like any new block, which is then joined to the old one.
+fn Allocator.extend(edit self, owner: Owner, block: Span, end: Int) {
+  extra = Span { start: block.end, end }
+  search.add_block(@books, edit @memory[..@bookkeeping_bytes], owner, extra)
+  @books.join_blocks(edit @memory[..@bookkeeping_bytes], owner, block.end)
+}
+
+fn Allocator.move(edit self, owner: Owner, block: Span, size: Int) -> Int fails Refusal {
+  offset = @allocate(owner - first_tenant, size)
+  @memory.copy_items(block.start * cell_bytes, offset, block.size() * cell_bytes)
   @discard(owner, block)
-  moved
+  offset
 }
 
 // The cells from `end` on become a block of their own, which is then freed like any other.

@@ -53,6 +53,16 @@ pub fn choose_place(books: Books, memory: [u8], owner: Owner, preferred: Int, si
   find_place(books, memory, request)
 }
 
+// Whether an owner's limit lets it have some cells as well.
+pub fn limit_allows(books: Books, memory: [u8], owner: Owner, span: Span) -> Bool {
+  proved require books.end <= memory.size and owner < books.accounts.count
+  proved require span.is_in(books.device)
+  claim result == is_within_limit(books.ledger(memory), owner, span.start, span.end)
+
+  rows = prices.spare_rows(books, memory, owner) else return true
+  is_affordable(books, memory, Budget { owner, rows }, span)
+}
+
 fn find_place(books: Books, memory: [u8], request: Request) -> Int? {
   spec usage = books.ledger(memory).usage
 

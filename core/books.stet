@@ -388,6 +388,14 @@ pub fn Books.split_block(self, edit memory: [u8], owner: Owner, cell: Int) {
   @count_block(edit memory, owner, 1, 0)
 }
 
+// Joins the block that starts at a cell to the one that ends there.
+pub fn Books.join_blocks(self, edit memory: [u8], owner: Owner, cell: Int) {
+  proved require @end <= memory.size and owner < @accounts.count and 0 <= cell < @cells.count
+
+  @cells.flip_start(edit memory, cell)
+  @count_block(edit memory, owner, -1, 0)
+}
+
 fn Books.count_block(self, edit memory: [u8], owner: Owner, blocks: Int, cells: Int) {
   proved require @end <= memory.size and owner < @accounts.count
   claim only_changed(old memory, memory, 0, @end)
