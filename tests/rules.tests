@@ -117,6 +117,94 @@ fn Trial.run_with_limits(edit self, steps: Int, largest: Int) {
   @check_bytes()
 }
 
+// Blocks are resized among the other calls, whose answers would show any harm to the bookkeeping.
+fn Trial.run_with_resizes(edit self, steps: Int, largest: Int) {
+  for _ in 0..steps {
+    tenant = @rng.below(@heap.tenants)
+    size = 1 + @rng.below(max(largest >> @rng.below(9), 1))
+    if @plain.blocks.size == 1 { @allocate(tenant, size) }
+    if @plain.blocks.size == 1 { continue }
+    index = @rng.between(1, @plain.blocks.size - 1)
+    block = @plain.blocks[index]
+    match @rng.below(16) {
+      0 => @free(index)
+      1 => if @rng.chance(0.2) { @evict(tenant) } else { @try_the_largest(tenant) }
+      2 => @try_the_largest_in_own_rows(tenant)
+      3..=5 => @allocate(tenant, size)
+      6..=8 => @resize(index, 1 + @rng.below(block.size))
+      9..=11 => @resize(index, block.size + size)
+      12 => @try_the_longest(index)
+      else => @try_growing_at_the_limit(index, size)
+    }
+
+    @check_rows()
+    @check_accounts()
+  }
+
+  @check_bytes()
+}
+
+// Grows a block as far as is safe where it is, or a byte further.
+fn Trial.try_the_longest(edit self, index: Int) {
+  (block, holders) = (@plain.blocks[index], @plain.holders())
+  safe = Set.of(@plain.places(cell, row => @plain.is_safe(holders, block.tenant, row)))
+  var size = block.size
+  while safe.has(block.offset + size) { size += cell }
+  @resize(index, size + @rng.below(2))
+  if @rng.chance(0.8) { @resize(index, block.size) }
+}
+
+// Grows a block under a limit that just lets it stay where it is, or just doesn't.
+fn Trial.try_growing_at_the_limit(edit self, index: Int, extra: Int) {
+  block = @plain.blocks[index]
+  end = block.offset + block.size
+  footprint = @plain.footprint(@plain.holders(), block.tenant)
+  growth = @plain.growth(footprint, end, min(extra, @heap.device.size() - end))
+  needed = (footprint.count(is_in => is_in) + growth) * @heap.device.row_bytes
+  @set_limit(block.tenant, needed - @rng.below(2))
+  @resize(index, block.size + extra)
+  if @rng.chance(0.8) { @set_limit(block.tenant, none) }
+}
+
+fn Trial.resize(edit self, index: Int, asked: Int) {
+  block = @plain.blocks[index]
+  (tenant, size, holders) = (block.tenant, asked.round_up(cell), @plain.holders())
+  footprint = @plain.footprint(holders, tenant)
+  safe = @plain.places(size, row => @plain.is_safe(holders, tenant, row))
+  in_own_rows = @plain.places(size, row => holders[row] == tenant)
+
+  (end, extra) = (block.offset + block.size, size - block.size)
+  may_stay =
+    extra > 0 and @plain.places(extra, row => @plain.is_safe(holders, tenant, row)).has(end)
+  stays = extra <= 0
+    or (may_stay
+      and @keeps_to_limit(tenant, footprint, end, extra)
+      and (in_own_rows.is_empty()
+        or @plain.rows_under(end, extra).all(row => holders[row] == tenant)))
+
+  offset = @heap.resize(tenant, block.offset, asked) catch refusal {
+    expect refusal == if safe.is_empty() and not may_stay { Refusal.no_room } else { :over_limit }
+    expect not stays and not safe.any(place => @keeps_to_limit(tenant, footprint, place, size))
+    @check_bytes()
+    return
+  }
+
+  if stays {
+    expect offset == block.offset
+  } else {
+    expect safe.has(offset) and @keeps_to_limit(tenant, footprint, offset, size)
+    expect in_own_rows.is_empty() or in_own_rows.has(offset)
+  }
+
+  var expected = List.filled(min(size, block.size), filling(block.offset))
+  expected.grow_to(size, 0)
+  edit bytes = @heap.block(tenant, offset) else panic("the resized block is missing")
+  expect bytes == expected
+  bytes.fill(filling(offset))
+  @plain.blocks[index] = Block { tenant, offset, size }
+  @check_bytes()
+}
+
 // Few places add as little to a footprint as the cheapest, so a search that misses one fails here.
 fn Trial.try_the_cheapest(edit self, tenant: Int, size: Int) {
   holders = @plain.holders()
@@ -364,4 +452,23 @@ test "limits hold for any seed, masks and distance" (
 ) {
   var trial = Trial.unusual(seed, bank_bits, 12 + 3 * distance, distance)
   trial.run_with_limits(steps: 12, largest: 4096)
+}
+
+test "resizing keeps the rules for a few tenants in a crowded device" {
+  var trial = Trial.typical(each(0..12), each(0, 2, 3), 32, 4096, 4)
+  trial.run_with_resizes(steps: 120, largest: 8192)
+}
+
+test "resizing keeps the rules for blocks of up to 80 bands" {
+  var trial = Trial.typical(each(0..6), 1, 240, 4096, 3)
+  trial.run_with_resizes(steps: 40, largest: 80 * 4096)
+}
+
+test "resizing keeps the rules for any seed, masks and distance" (
+  seed: u32,
+  bank_bits: BankBits,
+  distance: Distance,
+) {
+  var trial = Trial.unusual(seed, bank_bits, 12 + 3 * distance, distance)
+  trial.run_with_resizes(steps: 20, largest: 4096)
 }
