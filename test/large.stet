@@ -39,7 +39,33 @@ fn fill_and_empty(device: Device, distance: Int, tenants: Int) {
   if evicted != blocks.count(block => block.tenant % 2 == 0) { panic("an eviction missed a block") }
 
   if heap.guard_bytes() != guards_at_first { panic("some guards weren't reclaimed") }
+  stretch_a_block(edit heap, tenants - 1)
+  if heap.guard_bytes() != guards_at_first { panic("a resize left some guards behind") }
   fill_a_limit(edit heap, tenants - 1, device.size() / 4)
+}
+
+// Makes a large block move, grows it to the end of the device, and shrinks it to a cell.
+fn stretch_a_block(edit heap: Allocator, tenant: Int) {
+  size = heap.device.size() / 8
+  first = heap.allocate(tenant, size)
+  if edit heap.block(tenant, first) is some(bytes) { bytes.fill(7) }
+  neighbor = heap.allocate(tenant, size)
+  moved = heap.resize(tenant, first, size + 1)
+  if moved == first { panic("a block grew over its neighbor") }
+  heap.free(tenant, neighbor)
+
+  if heap.resize(tenant, moved, heap.device.size() - moved) != moved {
+    panic("a block moved, though it had room to grow")
+  }
+
+  bytes = heap.block(tenant, moved) else panic("the resized block is missing")
+  if bytes[..size].any(byte => byte != 7) { panic("a block lost its contents") }
+  if heap.resize(tenant, moved, 1) != moved { panic("a block moved as it shrank") }
+  if heap.device_memory()[heap.bookkeeping_bytes..].count(byte => byte != 0) != 64 {
+    panic("a resize left some bytes behind")
+  }
+
+  heap.free(tenant, moved)
 }
 
 // Takes blocks of half the size each time that one is refused, from one that's as large as the
