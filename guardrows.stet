@@ -7,7 +7,7 @@
 
 pub module
 
-part rules, core/proofs/guardrows, core/proofs/statements
+part rules, core/proofs/guardrows, core/proofs/resizing, core/proofs/statements
 
 import ./core/accounts as account_table { differ_in }
 import ./core/allowed
@@ -242,56 +242,152 @@ pub fn Allocator.free(edit self, tenant: Int, offset: Int) fails Refusal {
 // smaller of the two sizes, and any added bytes are 0. One that can't grow where it is moves to
 // where a new block would go.
 pub fn Allocator.resize(edit self, tenant: Int, offset: Int, size: Int) -> Int fails Refusal {
-  claim never allocates
+  spec before = old self
+  spec old_size = before.block_size(tenant, offset)
+  spec rounded = (size + cell_bytes - 1) / cell_bytes * cell_bytes
+  spec is_valid = old_size > 0 and size > 0
+  spec stays = rounded <= old_size or before.may_grow(tenant, offset, rounded)
+  spec is_safe_to_stay = before.is_safe_place(tenant, offset + old_size, rounded - old_size)
+  spec has_safe_place = any at in 0..before.memory.size {
+    before.is_safe_place(tenant, at, rounded)
+  }
 
+  claim never allocates
+  claim (fails :unknown_tenant) == not @is_tenant(tenant)
+  claim (fails :not_a_block) == (@is_tenant(tenant) and old_size == 0)
+  claim (fails :bad_size) == (old_size > 0 and size <= 0)
+  claim never fails :bad_limit
+
+  // It stays if it can. Otherwise it's placed by the same rules as a new block.
+  claim if is_valid and stays { succeeds and result == offset }
+  claim if succeeds and not stays { before.is_allowed_place(tenant, result, rounded) }
+  claim if is_valid and not stays and before.fits_own_rows(tenant, rounded) {
+    succeeds and before.is_in_own_rows(tenant, result, rounded)
+  }
+
+  // A refusal is true both of where the block is and of everywhere else.
+  claim if fails :no_room { not is_safe_to_stay and not has_safe_place }
+  claim if fails :over_limit {
+    (is_safe_to_stay or has_safe_place)
+      and not before.is_allowed_place(tenant, offset + old_size, rounded - old_size)
+      and every at in 0..@memory.size { not before.is_allowed_place(tenant, at, rounded) }
+  }
+
+  claim if succeeds { is_resized(before, self, tenant, offset, result, rounded) }
+  claim if succeeds { before.permits(tenant, @statement(tenant).footprint) }
+  claim if succeeds { are_accounts_kept(before, self, tenant) }
+  claim if is_valid and rounded == old_size { identical(self, before) }
+  claim if fails { is_unchanged(before, self) }
+
+  proof same_tables_same_accounts(self, self)
   owner = @owner_for(tenant) else fail :unknown_tenant
   block = @find_block(owner, offset) else fail :not_a_block
   if size <= 0 { fail :bad_size }
   if size > @memory.size { fail :no_room }
 
   end = block.start + size.ceil_div(cell_bytes)
+  proof if end == block.end { block_replaces_itself(self, owner, block) }
   if end < block.end { @shrink(owner, block, end) }
   if end <= block.end { return offset }
 
   // Free cells aren't enough to grow into. They're held to the same rules as a new block's.
   extra = Span { start: block.end, end }
+  proof growth_is_in_cells(before, tenant, block, end)
   is_safe = search.is_safe_place(@books, @tables(), owner, extra)
   is_allowed = is_safe and allowed.limit_allows(@books, @tables(), owner, extra)
-  if is_allowed and not @would_skip_own_rows(owner, block, end) {
+  can_stay = is_allowed and not @would_skip_own_rows(owner, block, end)
+  prove can_stay == stays and is_safe == is_safe_to_stay
+  spec searched = self
+  proof search_keeps_places(before, searched, tenant, rounded)
+  if can_stay {
     @extend(owner, block, end)
+    proof search_comes_before_replacing(before, searched, self, owner, block, offset, rounded)
     return offset
   }
 
-  // If the block could safely stay, then it isn't room that's lacking.
-  @move(owner, block, size) catch :no_room {
-    fail if is_safe { Refusal.over_limit } else { :no_room }
+  moved = @allocate(tenant, (end - block.start) * cell_bytes) catch refusal {
+    proof search_comes_before_refusal(before, searched, self)
+
+    // If the block could safely stay, then it isn't room that's lacking.
+    fail if is_safe { Refusal.over_limit } else { refusal }
   }
+
+  spec allocated = self
+  proof allocating_keeps_block(searched, allocated, owner, block, moved, rounded)
+  @move(owner, block, moved)
+  proof moving_replaces(searched, allocated, self, owner, block, moved, rounded)
+  proof search_comes_before_replacing(before, searched, self, owner, block, moved, rounded)
+  moved
 }
 
 // Whether a block would need a new row to reach `end`, though it would fit in its owner's rows.
 fn Allocator.would_skip_own_rows(edit self, owner: Owner, block: Span, end: Int) -> Bool {
+  proved require @has_cells(owner, block) and block.end < end
+  claim is_searched(old self, self)
+  claim result == skips_own_rows((old self).usage(), owner, block, end)
+
+  proof totals_are_exact(self, owner)
   not search.is_own_place(@books, @tables(), owner, Span { start: block.end, end })
     and search.has_own_place(@books, edit @memory[..@bookkeeping_bytes], owner, end - block.start)
 }
 
 // The cells up to `end` are added like any new block, which is then joined to the old one.
 fn Allocator.extend(edit self, owner: Owner, block: Span, end: Int) {
+  proved require @has_cells(owner, block) and allowed.is_allowed(@ledger(), owner, block.end, end)
+  claim is_replaced_in_place(old self, self, owner, block, end)
+
   extra = Span { start: block.end, end }
   search.add_block(@books, edit @memory[..@bookkeeping_bytes], owner, extra)
+  spec parts = self
+  prove parts.usage().has_block(owner, block.start, block.end)
+  proof totals_are_exact(parts, owner)
+  proof usages.block_has_one_owner(parts.usage(), owner, block.start, block.end)
   @books.join_blocks(edit @memory[..@bookkeeping_bytes], owner, block.end)
+  proof regrouping_keeps_tables(
+    @books,
+    parts.tables(),
+    @memory[..@bookkeeping_bytes],
+    owner,
+    block.end,
+  )
+  proof extending_replaces(old self, parts, self, owner, block, end)
 }
 
-fn Allocator.move(edit self, owner: Owner, block: Span, size: Int) -> Int fails Refusal {
-  offset = @allocate(owner - first_tenant, size)
-  @memory.copy_items(block.start * cell_bytes, offset, block.size() * cell_bytes)
+// Copies a block to the start of a larger one, and frees it.
+fn Allocator.move(edit self, owner: Owner, block: Span, to: Int) {
+  spec end = to + (block.end - block.start) * cell_bytes
+
+  proved require @has_cells(owner, block) and @bookkeeping_bytes <= to and end <= @memory.size
+  proved require every at in to..end { @holder(at) != :nobody }
+  claim is_moved(old self, self, owner, block, to)
+
+  proof block_is_past_the_tables(self, owner, block)
+  @memory.copy_items(block.start * cell_bytes, to, block.size() * cell_bytes)
+  prove @memory[..@bookkeeping_bytes] == (old self).tables()
   @discard(owner, block)
-  offset
+  proof removed_block_adds_nothing(old self, self, owner - first_tenant, block)
+  proof same_totals_same_accounts(old self, self, owner - first_tenant)
 }
 
 // The cells from `end` on become a block of their own, which is then freed like any other.
 fn Allocator.shrink(edit self, owner: Owner, block: Span, end: Int) {
+  proved require @has_cells(owner, block) and block.start < end < block.end
+  claim is_replaced_in_place(old self, self, owner, block, end)
+
+  proof totals_are_exact(self, owner)
+  proof usages.block_has_one_owner(@usage(), owner, block.start, block.end)
   @books.split_block(edit @memory[..@bookkeeping_bytes], owner, end)
+  proof regrouping_keeps_tables(
+    @books,
+    (old self).tables(),
+    @memory[..@bookkeeping_bytes],
+    owner,
+    end,
+  )
+  spec parts = self
+  proof splitting_keeps_bytes(old self, parts, owner, block, end)
   @discard(owner, Span { start: end, end: block.end })
+  proof shrinking_replaces(old self, parts, self, owner, block, end)
 }
 
 // Wipes and frees all of a tenant's blocks, and returns how many there were.

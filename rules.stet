@@ -67,6 +67,53 @@ pub spec fn is_handed_over(
     }
 }
 
+// Every byte has the same holder, and every block and account is as it was. Only the bookkeeping's
+// memory of where not to search may differ.
+pub spec fn is_unchanged(before: Allocator, after: Allocator) -> Bool {
+  is_handed_over(before, after, 0, 0, :nobody)
+    and after.memory[after.bookkeeping_bytes..] == before.memory[before.bookkeeping_bytes..]
+    and are_accounts_kept(before, after, none)
+}
+
+// A tenant has a block at `now`, of `size` bytes, in place of its block at `was`. The new one has
+// the old one's contents as far as both go, and then zeros. It took only free bytes, and those that
+// it gave up are wiped and are nobody's. Every other byte and block is as it was.
+pub spec fn is_resized(
+  before: Allocator,
+  after: Allocator,
+  tenant: Int,
+  was: Int,
+  now: Int,
+  size: Int,
+) -> Bool {
+  opaque
+
+  old_size = before.block_size(tenant, was)
+  has_same_setup(before, after)
+    and after.has_block(tenant, now, size)
+    and (every at in before.bookkeeping_bytes..before.memory.size {
+      if now <= at < now + size {
+        (was <= at < was + old_size or before.holder(at) == :nobody)
+          and after.holder(at) == :tenant(tenant)
+          and after.memory[at]
+            == if at - now < old_size { before.memory[was + at - now] } else { 0 }
+      } else if was <= at < was + old_size {
+        after.holder(at) == :nobody and after.memory[at] == 0
+      } else {
+        after.holder(at) == before.holder(at) and after.memory[at] == before.memory[at]
+      }
+    })
+    and every other in 0..before.tenants {
+      every start in 0..before.memory.size {
+        every length in 0..before.memory.size + 1 {
+          was <= start < was + old_size
+            or now <= start < now + size
+            or after.has_block(other, start, length) == before.has_block(other, start, length)
+        }
+      }
+    }
+}
+
 // All of one tenant's bytes are wiped and are nobody's. Everyone else has the same bytes, with the
 // same contents, in the same blocks.
 pub spec fn is_evicted(before: Allocator, after: Allocator, tenant: Int) -> Bool {
@@ -134,6 +181,10 @@ pub spec fn Allocator.is_in_own_rows(self, tenant: Int, offset: Int, size: Int) 
   offset % cell_bytes == 0 and @is_free(offset, size) and every at in offset..offset + size {
     @has_data_of(:tenant(tenant), @device.bank_of(at), @device.row_of(at))
   }
+}
+
+pub spec fn Allocator.fits_own_rows(self, tenant: Int, size: Int) -> Bool {
+  any at in 0..@memory.size { @is_in_own_rows(tenant, at, size) }
 }
 
 pub spec fn Allocator.is_in_row(self, at: Int, bank: Int, row: Int) -> Bool {
@@ -239,6 +290,14 @@ pub spec fn Allocator.is_allowed_place(self, tenant: Int, offset: Int, size: Int
   @is_safe_place(tenant, offset, size) and @permits(tenant, @footprint_with(tenant, offset, size))
 }
 
+// A block can grow to `size` bytes where it is. The bytes after it are an allowed place, and they
+// need no new row if the whole block would fit elsewhere in its tenant's rows.
+pub spec fn Allocator.may_grow(self, tenant: Int, offset: Int, size: Int) -> Bool {
+  end = offset + @block_size(tenant, offset)
+  @is_allowed_place(tenant, end, offset + size - end)
+    and (@is_in_own_rows(tenant, end, offset + size - end) or not @fits_own_rows(tenant, size))
+}
+
 // Every limit is as it was, and so is every account but that of the tenant who was served, if any.
 pub spec fn are_accounts_kept(before: Allocator, after: Allocator, served: Int?) -> Bool {
   opaque
@@ -285,6 +344,29 @@ pub proof fn only_own_blocks_are_lent(heap: Allocator, tenant: Int, offset: Int)
   claim if heap.block(tenant, offset) is some(bytes) {
     bytes == heap.device_memory()[offset..offset + size]
   }
+}
+
+// After a resize, any other block is where it was, with the same size and contents.
+pub proof fn resizing_harms_no_other_block(
+  before: Allocator,
+  after: Allocator,
+  tenant: Int,
+  was: Int,
+  now: Int,
+  size: Int,
+  other: Int,
+  offset: Int,
+) {
+  spec length = before.block_size(other, offset)
+
+  require before.block_size(tenant, was) > 0, is_resized(before, after, tenant, was, now, size)
+  require length > 0, offset != was
+
+  claim after.has_block(other, offset, length)
+  claim every at in offset..offset + length { after.memory[at] == before.memory[at] }
+
+  blocks_do_not_overlap(before, other, offset, tenant, was)
+  prove before.holder(offset) != :nobody
 }
 
 // The bookkeeping has its bytes for good.

@@ -382,18 +382,32 @@ pub fn Books.remove_block(self, edit memory: [u8], owner: Owner, block: Span) ->
 
 // Makes two blocks of one. The second starts at a cell.
 pub fn Books.split_block(self, edit memory: [u8], owner: Owner, cell: Int) {
-  proved require @end <= memory.size and owner < @accounts.count and 0 <= cell < @cells.count
+  spec before = @ledger(old memory)
+
+  proved require @is_valid(memory) and owner < @accounts.count and 0 <= cell < @cells.count
+  proved require before.usage.is_inside(owner, cell) and not before.usage.cells.is_start(cell)
+  claim @is_valid(memory) and is_regrouped(before, @ledger(memory), owner, cell)
 
   @cells.flip_start(edit memory, cell)
+  proof other_tables_are_kept(self, old memory, memory, @cells.at, @cells.end)
+  spec flipped = @ledger(memory)
   @count_block(edit memory, owner, 1, 0)
+  proof regrouping_is_counted(before, flipped, @ledger(memory), owner, cell, 1)
 }
 
 // Joins the block that starts at a cell to the one that ends there.
 pub fn Books.join_blocks(self, edit memory: [u8], owner: Owner, cell: Int) {
-  proved require @end <= memory.size and owner < @accounts.count and 0 <= cell < @cells.count
+  spec before = @ledger(old memory)
+
+  proved require @is_valid(memory) and owner < @accounts.count and 0 <= cell < @cells.count
+  proved require before.usage.is_inside(owner, cell) and before.usage.cells.is_start(cell)
+  claim @is_valid(memory) and is_regrouped(before, @ledger(memory), owner, cell)
 
   @cells.flip_start(edit memory, cell)
+  proof other_tables_are_kept(self, old memory, memory, @cells.at, @cells.end)
+  spec flipped = @ledger(memory)
   @count_block(edit memory, owner, -1, 0)
+  proof regrouping_is_counted(before, flipped, @ledger(memory), owner, cell, -1)
 }
 
 fn Books.count_block(self, edit memory: [u8], owner: Owner, blocks: Int, cells: Int) {

@@ -86,6 +86,13 @@ pub spec fn is_flipped(before: CellMap, after: CellMap, block: Span) -> Bool {
     }
 }
 
+// One cell's start bit has been turned on or off, and no other bit.
+pub spec fn is_start_flipped(before: CellMap, after: CellMap, at: Int) -> Bool {
+  (every cell: Int { after.is_used(cell) == before.is_used(cell) }) and every cell: Int {
+    after.is_start(cell) == (before.is_start(cell) != (cell == at))
+  }
+}
+
 pub fn Cells.new(edit layout: Layout, device: Device) -> Cells {
   claim result.stripes.device == device
     and result.at == old layout.size
@@ -192,6 +199,8 @@ fn Cells.flip(self, edit memory: [u8], block: Span) {
 // Splits a block at a cell, or joins the one that starts there to the one before it.
 pub fn Cells.flip_start(self, edit memory: [u8], cell: Int) {
   proved require 0 <= cell < @count and @end <= memory.size
+  claim is_start_flipped(@map(old memory), @map(memory), cell)
+  claim only_changed(old memory, memory, @at, @end)
 
   @set_starts(edit memory, cell >> 6, @starts(memory, cell >> 6) ^ bit_of(cell))
 }

@@ -3,7 +3,7 @@
 
 part proofs/usage
 
-import ./cells { CellMap, Span, is_flipped }
+import ./cells { CellMap, Span, is_flipped, is_start_flipped }
 import ./device as mapping { Device }
 import ./layout { u32_at }
 import ./owners { Owner, are_near, entry_bytes, may_be_near, nobody }
@@ -175,6 +175,18 @@ pub spec fn is_removed(before: Usage, after: Usage, owner: Owner, block: Span) -
         after.owners.at(bank, row) == if is_emptied { nobody } else { before.owners.at(bank, row) }
       }
     }
+}
+
+// A block has been split at a cell, or two have been joined there. No cell has changed hands.
+pub spec fn is_regrouped(before: Usage, after: Usage, cell: Int) -> Bool {
+  is_same_device(before, after)
+    and after.owners == before.owners
+    and is_start_flipped(before.cells, after.cells, cell)
+}
+
+// A cell and the one before it are both an owner's.
+pub spec fn Usage.is_inside(self, owner: Owner, cell: Int) -> Bool {
+  owner != nobody and @holder(cell - 1) == owner and @holder(cell) == owner
 }
 
 pub spec fn are_other_blocks_kept(before: Usage, after: Usage, block: Span) -> Bool {

@@ -300,6 +300,36 @@ proof fn removed_block_is_counted(
   )
 }
 
+// Only where an owner's blocks start has changed, and its count of them.
+pub spec fn is_regrouped(before: Ledger, after: Ledger, owner: Owner, cell: Int) -> Bool {
+  usages.is_regrouped(before.usage, after.usage, cell)
+    and after.holdings == before.holdings
+    and after.openings == before.openings
+    and differ_in(before.accounts, after.accounts, owner, :blocks)
+}
+
+proof fn regrouping_is_counted(
+  before: Ledger,
+  flipped: Ledger,
+  after: Ledger,
+  owner: Owner,
+  cell: Int,
+  blocks: Int,
+) {
+  require before.is_consistent(), before.usage.is_inside(owner, cell)
+  require usages.is_regrouped(before.usage, flipped.usage, cell)
+  require flipped == Ledger { ..before, usage: flipped.usage }
+  require is_block_counted(flipped, after, owner, blocks, 0)
+  require blocks == if before.usage.cells.is_start(cell) { -1 } else { 1 }
+
+  claim after.is_consistent() and is_regrouped(before, after, owner, cell)
+
+  usages.regrouping_keeps_usage(before.usage, after.usage, owner, cell)
+  account_table.regrouping_is_counted(
+    before.accounts, after.accounts, before.usage, after.usage, owner, cell,
+  )
+}
+
 // What a search needs to know before it starts.
 pub proof fn ready_books_have_trees(books: Books, memory: [u8]) {
   spec ledger = books.ledger(memory)

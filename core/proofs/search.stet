@@ -421,6 +421,31 @@ proof fn added_place_is_known(
   }
 }
 
+// Splitting a block, or joining two.
+
+pub proof fn regrouping_hides_nothing(books: Books, was: [u8], now: [u8], owner: Owner, cell: Int) {
+  spec (before, after) = (books.ledger(was), books.ledger(now))
+
+  require is_searchable(books, was), books.is_valid(now)
+  require bookkeeping.is_regrouped(before, after, owner, cell)
+
+  claim is_searchable(books, now)
+
+  ready_books_have_trees(books, was)
+  openings.regrouping_hides_nothing(before.usage, after.usage, before.openings, cell)
+  usages.regrouping_keeps_places(before.usage, after.usage, cell)
+  prove are_short(after.usage, after.holdings)
+  prove every other: Owner {
+    every start in 0..books.device.cell_count() {
+      every end in 0..books.device.cell_count() + 1 {
+        if other != nobody { is_known(after.usage, after.holdings, other, start, end) }
+      }
+    }
+  } by {
+    prove is_known(before.usage, before.holdings, other, start, end)
+  }
+}
+
 // Removing a block whose rows are all still held.
 
 // No limit is lower, and a limit on :nearby has only changed if it's been forgotten.

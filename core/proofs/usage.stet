@@ -88,6 +88,58 @@ pub proof fn removing_keeps_blocks(before: Usage, after: Usage, owner: Owner, bl
   }
 }
 
+pub proof fn regrouping_keeps_usage(before: Usage, after: Usage, owner: Owner, cell: Int) {
+  require before.is_valid(), is_regrouped(before, after, cell), before.is_inside(owner, cell)
+  claim after.is_valid() and every other: Int { after.holder(other) == before.holder(other) }
+
+  prove every bank in 0..before.device.banks {
+    every row in 0..before.device.rows {
+      after.owners.at(bank, row) == nobody or after.cells.has_data(before.device, bank, row)
+    }
+  } by {
+    prove before.owners.at(bank, row) == nobody or before.cells.has_data(before.device, bank, row)
+  }
+}
+
+// There's one block in `whole` just when there are two in `parts`.
+pub proof fn regrouping_keeps_blocks(
+  whole: Usage,
+  parts: Usage,
+  owner: Owner,
+  block: Span,
+  cell: Int,
+) {
+  spec is_whole = whole.has_block(owner, block.start, block.end)
+  spec is_split =
+    parts.has_block(owner, block.start, cell) and parts.has_block(owner, cell, block.end)
+
+  require whole.is_valid(), parts.is_valid(), is_regrouped(whole, parts, cell)
+  require block.start < cell < block.end, is_whole or is_split
+
+  claim is_whole and is_split
+  claim are_other_blocks_kept(whole, parts, block)
+
+  prove is_whole
+  block_has_one_owner(whole, owner, block.start, block.end)
+}
+
+pub proof fn regrouping_keeps_places(before: Usage, after: Usage, cell: Int) {
+  require is_regrouped(before, after, cell)
+  claim every rule: Rule {
+    every start: Int {
+      every end: Int {
+        after.is_place(rule, start, end) == before.is_place(rule, start, end)
+      }
+    }
+  }
+
+  prove every rule: Rule {
+    every other: Int {
+      after.is_usable(rule, other) == before.is_usable(rule, other)
+    }
+  }
+}
+
 // A place that touches a band keeps to that band's limit.
 pub proof fn place_is_limited(
   usage: Usage,
