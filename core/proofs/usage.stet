@@ -119,7 +119,6 @@ pub proof fn regrouping_keeps_blocks(
   claim is_whole and is_split
   claim are_other_blocks_kept(whole, parts, block)
 
-  prove is_whole
   block_has_one_owner(whole, owner, block.start, block.end)
 }
 
