@@ -187,5 +187,13 @@ pub proof fn groups_are_counted(
     stop = if group(groups - 1) { first + weight } else { first }
     counts_add(first, groups * 64, single, _ => false, first, stop, _ => true)
     all_are_counted(first, stop, _ => true)
+
+    // An importer's shorter search needs the last group's share of each count spelled out.
+    prove range_list(first, groups * 64).count(single) == stop - first
+    count_splits(0, groups - 1, groups, group)
+    prove range_list(groups - 1, groups) == [groups - 1]
+    prove range_list(0, groups).count(group)
+      == range_list(0, groups - 1).count(group) + Int(group(groups - 1))
+    cases weight == 1
   }
 }

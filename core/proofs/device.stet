@@ -173,6 +173,11 @@ proof fn low_bits_add(low: u64, high: u64, power: u64) {
   claim low ^ high == low + high by bits
 }
 
+proof fn multiple_has_no_low_bits(cells: u64, power: u64) {
+  require power.is_power_of_two(), power <= 1 << 48, cells <= 1 << 48, cells % power == 0
+  claim (cells * cell_bytes) & (power * cell_bytes - 1) == 0 by bits
+}
+
 // A cell below a power of two moves up by a multiple of that power, which is some whole bands.
 pub proof fn moving_renames_banks(device: Device, cell: Int, bands: Int, power: Int) {
   spec shift = device.band_start(bands)
@@ -185,10 +190,7 @@ pub proof fn moving_renames_banks(device: Device, cell: Int, bands: Int, power: 
 
   moving_keeps_offsets(device, cell, bands)
   prove shift % power == 0
-  prove u64(shift * cell_bytes) & (u64(power * cell_bytes) - 1) == 0 by {
-    cases power.trailing_zeros()
-  }
-
+  multiple_has_no_low_bits(u64(shift), u64(power))
   low_bits_add(u64(cell * cell_bytes), u64(shift * cell_bytes), u64(power * cell_bytes))
   banks_combine(device, u64(cell * cell_bytes), u64(shift * cell_bytes))
 }
