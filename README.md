@@ -16,7 +16,10 @@ fn main() {
 
   Console.print("{heap.is_safe(3, offset, 100)} {heap.is_safe(4, offset, 100)}")  // true false
   Console.print("{heap.guard_bytes()} bytes are spent on guards")
-  heap.free(3, offset)
+
+  // The block keeps its contents, but it may move, so use the offset that's returned.
+  resized = heap.resize(3, offset, 1000)
+  heap.free(3, resized)
 
   // Tenant 5 may tie up 8 rows. A small block takes one, and two guards on each side.
   heap.set_limit(5, 65_536)
@@ -37,6 +40,7 @@ fn main() {
 | `Allocator.new(device, distance, tenants)` | Makes the device's memory, which the allocator owns. Tenants are numbered from 0. |
 | `allocate(tenant, size)` | Returns a block's offset. Offsets and sizes are multiples of 64, and the size is rounded up. It fails with `:no_room` only if there's no safe place, and with `:over_limit` only if there is one but the tenant's limit allows none. |
 | `free(tenant, offset)` | Wipes and frees a block, or fails with `:not_a_block` if that tenant has none there. |
+| `resize(tenant, offset, size)` | Gives a block a new size, rounded up, and returns its offset afterwards. It keeps its contents up to the smaller size, and added bytes are 0. See [Resizing a block](#resizing-a-block). |
 | `block(tenant, offset)` | Returns a block's bytes, to read or write. `device_memory()` has the whole device, to read. |
 | `account(tenant)` | Returns a tenant's `blocks`, their `bytes` as rounded up, the `row_bytes` of its rows, its `footprint` and its `limit`, in constant time. |
 | `set_limit(tenant, limit)` | Caps a tenant's footprint at a number of bytes, or removes the cap if that's `none`. A negative one fails with `:bad_limit`. |
@@ -63,7 +67,16 @@ A device can have up to 64 banks and 2^30 rows in all. Banks and row sizes are p
 
 A place is *allowed* if it's safe, and the footprint would then be at most the tenant's limit, or no larger than it was. If the place above isn't allowed, the block goes to one that is: near the tenant's rows, or else at an end of the device, where fewer guards are needed, or else anywhere. core/allowed.stet has that search.
 
-A row is given up with its last block, and so is any guard that only it needed. Blocks never move. core/search.stet is the place to start reading, and `stet doc core/search.stet --code` prints it without its proofs.
+A row is given up with its last block, and so is any guard that only it needed. A block moves only when its tenant resizes it. core/search.stet is the place to start reading, and `stet doc core/search.stet --code` prints it without its proofs.
+
+## Resizing a block
+`resize` first refuses an unknown tenant with `:unknown_tenant`, then an offset where the tenant has no block with `:not_a_block`, and then a size of 0 or less with `:bad_size`.
+- **At the same size,** once that's rounded up, nothing changes.
+- **A block that shrinks** stays where it is, and is never refused. The bytes that it gives up are wiped and freed.
+- **A block that grows** stays where it is, without being copied, if the extra bytes right after it are an allowed place: in the device, in no block, safe, and within the limit. But own rows still come first. If those bytes need a new row, and the whole block fits elsewhere in its tenant's rows, it goes there.
+- **Otherwise it moves** to where a new block would go while the old one is still held, so the limit has to allow both. The old one is then wiped and freed.
+
+If that new block would be refused, so is the resize, and for the same reason. The exception is a block that only its limit keeps from growing where it is, which gets `:over_limit` even if there's no room elsewhere.
 
 ## Speed and space
 `stet build bench/main.stet -o tmp/bench && tmp/bench` fills three quarters of a 1 GiB device, with the tenants in random order, and then replaces random blocks. The device has 16 banks and 8 KiB rows, the distance is 2, and the bookkeeping takes 1.3%. Freeing includes wiping.
@@ -88,6 +101,8 @@ Three things make calls slower than the table shows:
 - **A long distance, or a huge block.** A refusal takes about 20 ms at a distance of 1000, and 6 ms for a block of 256 MiB.
 - **A fragmented device.** If the limit would allow the block in open space, but the open space that's left is all the wrong shape, every band is read.
 
+A resize that stays takes about as long as allocating or freeing the difference, and finding the block's end. Adding or removing 64 bytes takes 0.1 to 0.3 µs for a small block, 1.3 µs for one of 7 MiB and 0.1 ms for one of 512 MiB. A move is an allocation, a copy and a free.
+
 An eviction reads only the bands where its tenant has rows, and takes about as long as freeing its blocks in the order of their offsets. For 64-byte blocks that's 0.2 µs each, or 3 µs with 1 MiB rows.
 
 ## What's proved, and what's tested
@@ -95,15 +110,17 @@ An eviction reads only the bands where its tenant has rows, and takes about as l
 - **The mapping.** `locate` follows the masks and sizes that were given to `Device.new`.
 - **Separation.** Two bytes of different tenants in one bank are always more than `distance` rows apart. The bookkeeping counts as a tenant, and all of its tables are in its own bytes.
 - **A block is its tenant's alone.** It overlaps no other. `block` and `free` work exactly when that tenant has a block at that offset. No call changes another block's bytes, and a write to a block changes nothing outside it.
-- **Own rows come first.** If a block fits in rows that have its tenant's data, `allocate` puts it in those rows.
+- **Own rows come first.** If a block fits in rows that have its tenant's data, `allocate` puts it in those rows. `resize` then takes no new row either.
 - **A refusal means no safe place.** `allocate` fails with `:no_room` only if no multiple of 64 has enough free bytes that are all safe for the tenant. Otherwise a valid request gets such a place, unless its tenant's limit allows none. A refusal changes no block or account, and so no row or count.
 - **Guards hold nothing.** Every byte of a guard row is 0 and in no block, and `free` wipes its block.
 - **`guard_bytes` is exact.** It's `row_bytes` for each empty row that's within the distance of a row with data, so a guard is given back as soon as nobody needs it. `row_use` is exact too.
 - **`is_safe` is exact.** It's true just when the tenant exists, the range is in the device and isn't empty, and none of its bytes is within the distance of anyone else's.
 - **An account is exact.** Its four totals are those of the bytes that the tenant holds, and its limit is the last one set. No call for another tenant changes it, and nor does a write to a block.
-- **A limit holds.** `allocate` never raises a footprint to more than its limit, and no other call raises one at all. It fails with `:over_limit` only if there's a safe place and none is allowed.
+- **A limit holds.** `allocate` and `resize` never raise a footprint to more than its limit, and no other call raises one at all. They fail with `:over_limit` only if there's a safe place and none is allowed.
+- **A resize keeps what was written.** The tenant has one block of the new size in place of the old one, with the old contents up to the smaller size, and then zeros. The bytes that it gave up are 0 and nobody's, and every other block is as it was. It stays, moves to an allowed place or is refused just as described above, though which allowed place it moves to is only tested.
+- **A refused resize changes nothing** in any block, row or account, or in any byte past the bookkeeping. As with a refused `allocate`, the bookkeeping may note where it found no room.
 - **An eviction is complete.** It returns the number of the tenant's blocks, and leaves all of their bytes 0 and nobody's. The tenant has no rows, and keeps its limit. Everyone else has the same blocks, with the same contents.
-- `allocate`, `free`, `account`, `set_limit` and `evict` take no memory from the host's heap.
+- `allocate`, `free`, `resize`, `account`, `set_limit` and `evict` take no memory from the host's heap.
 
 The claims are on the calls in guardrows.stet, and in rules.stet, which also defines their words. proved.stet has the one about writes. The lemmas are in core/proofs/.
 
@@ -116,6 +133,7 @@ The claims are on the calls in guardrows.stet, and in rules.stet, which also def
 - That a repeated `:no_room` costs at most a few times as much as making the local check on every row. test/search_time.stet times that on random devices, distances and layouts, and fails at 50 times.
 - That a refusal at a limit takes under a millisecond on average, and that an eviction's time doesn't go by the size of the device. test/limit_time.stet times both.
 - That a block goes where it would with no limit, whenever that's allowed. It's proved of the function that chooses, but only tested of `allocate`.
+- That a resized block moves to the very place that a new one would get.
 - Which devices and setups are refused, how large the bookkeeping is, that the accepted masks give every row `row_bytes` bytes, and which masks `Device.striped` picks.
 - Which safe place is chosen when the tenant's rows have no room: that territories grow before new ones start, that neighbors share guards, and how few guards are needed. That's a heuristic, and doesn't always need the fewest.
 
