@@ -2,6 +2,7 @@
 
 ## Open questions
 - The ticket for `resize` says that a growing block stays where it is whenever the bytes after it are free. That can break rules 1, 3 and 8, which it doesn't name, so on those inputs the rules win and the block moves or is refused. Is that wanted for rule 3? It's read as covering a block that grows, and not just a new one. So a block moves to room in its tenant's rows, if there is any, before it takes a new row to stay.
+- The ticket has a resize refused for the same reason as a new block. If a block could safely grow where it is, and only its limit stops it, that could be `:no_room`, against rule 6. So it's `:over_limit`.
 
 ## Rules that must always hold
 1. No row with my data is within the distance of a row with anyone else's in the same bank, or shared with anyone. The bookkeeping is someone else.
@@ -34,8 +35,4 @@
 - A request is refused with `:over_limit` if it has safe places but none is allowed, and with `:no_room` if it has none, whatever the limit is.
 - A tenant starts with no limit. Lowering one frees nothing, and a limit reserves nothing, so the limits may add up to more than the device.
 - An evicted tenant keeps its limit, and may allocate again.
-- `resize` refuses an unknown tenant, then an offset where the tenant has no block, and then a bad size.
-- A block that shrinks stays where it is, whatever the limit is.
-- A block that grows stays if the bytes after it are an allowed place, unless they need a new row and the whole block fits elsewhere in its tenant's rows.
-- Otherwise it goes where a new block would while the old one is still held. So the two never overlap, and the limit has to allow both.
-- A resize is refused as that new block would be, except that it's `:over_limit` and not `:no_room` if only the limit keeps the block from growing where it is (rule 6).
+- A growing block's places are where it is, and wherever a new block could go while it's held. It never slides into a place that overlaps its old one.
