@@ -111,16 +111,16 @@ An eviction reads only the bands where its tenant has rows, and takes about as l
 - **Separation.** Two bytes of different tenants in one bank are always more than `distance` rows apart. The bookkeeping counts as a tenant, and all of its tables are in its own bytes.
 - **A block is its tenant's alone.** It overlaps no other. `block` and `free` work exactly when that tenant has a block at that offset. No call changes another block's bytes, and a write to a block changes nothing outside it.
 - **Own rows come first.** If a block fits in rows that have its tenant's data, `allocate` puts it in those rows. `resize` then takes no new row either.
-- **A refusal means no safe place.** `allocate` fails with `:no_room` only if no multiple of 64 has enough free bytes that are all safe for the tenant. Otherwise a valid request gets such a place, unless its tenant's limit allows none. A refusal changes no block or account, and so no row or count.
+- **A refusal means no safe place.** `allocate` fails with `:no_room` only if no multiple of 64 has enough free bytes that are all safe for the tenant. Otherwise a valid request gets such a place, unless its tenant's limit allows none.
 - **Guards hold nothing.** Every byte of a guard row is 0 and in no block, and `free` wipes its block.
 - **`guard_bytes` is exact.** It's `row_bytes` for each empty row that's within the distance of a row with data, so a guard is given back as soon as nobody needs it. `row_use` is exact too.
 - **`is_safe` is exact.** It's true just when the tenant exists, the range is in the device and isn't empty, and none of its bytes is within the distance of anyone else's.
 - **An account is exact.** Its four totals are those of the bytes that the tenant holds, and its limit is the last one set. No call for another tenant changes it, and nor does a write to a block.
-- **A limit holds.** `allocate` and `resize` never raise a footprint to more than its limit, and no other call raises one at all. They fail with `:over_limit` only if there's a safe place and none is allowed.
-- **A resize keeps what was written.** The tenant has one block of the new size in place of the old one, with the old contents up to the smaller size, and then zeros. The bytes that it gave up are 0 and nobody's, and every other block is as it was. It stays, moves to an allowed place or is refused just as described above, though which allowed place it moves to is only tested.
-- **A refused resize changes nothing** in any block, row or account, or in any byte past the bookkeeping. As with a refused `allocate`, the bookkeeping may note where it found no room.
+- **A limit holds.** `allocate` and `resize` never raise a footprint to more than its limit, and no other call raises one at all. They fail with `:over_limit` only if there's a safe place and none is allowed. A block that has to move is counted in both places, so a resize can be refused though its result would be within the limit.
+- **A resize keeps what was written.** The tenant has one block of the new size in place of the old one, with the old contents up to the smaller size, and then zeros. The bytes that it gave up are 0 and nobody's, and every other block is as it was. It stays, moves to an allowed place or is refused by the rules in [Resizing a block](#resizing-a-block).
+- **A refusal harms nothing that you have.** A refused `allocate` or `resize` changes no block, row or account, and no byte outside the bookkeeping. But the bookkeeping may note where it found no room. That can change where a later block goes, and so how much that block adds to a footprint.
 - **An eviction is complete.** It returns the number of the tenant's blocks, and leaves all of their bytes 0 and nobody's. The tenant has no rows, and keeps its limit. Everyone else has the same blocks, with the same contents.
-- `allocate`, `free`, `resize`, `account`, `set_limit` and `evict` take no memory from the host's heap.
+- **No memory is asked of the host's heap** by `allocate`, `free`, `resize`, `account`, `set_limit` or `evict`. The system may still give the device its pages only when they're first written, so wiping or moving a block can raise the memory that the program uses.
 
 The claims are on the calls in guardrows.stet, and in rules.stet, which also defines their words. proved.stet has the one about writes. The lemmas are in core/proofs/.
 
@@ -131,7 +131,7 @@ The claims are on the calls in guardrows.stet, and in rules.stet, which also def
 **Only tested:**
 - That calls return. tests/rules.tests holds random steps to a plain version of the rules, on random masks and distances, and test/large.stet fills devices with the largest rows, the most banks and a million tenants.
 - That a repeated `:no_room` costs at most a few times as much as making the local check on every row. test/search_time.stet times that on random devices, distances and layouts, and fails at 50 times.
-- That a refusal at a limit takes under a millisecond on average, and that an eviction's time doesn't go by the size of the device. test/limit_time.stet times both.
+- That a refusal at a limit takes under a millisecond on average, with 64 tenants at limits of 8 MiB on the 1 GiB device, and that an eviction's time doesn't go by the size of the device. test/limit_time.stet times both.
 - That a block goes where it would with no limit, whenever that's allowed. It's proved of the function that chooses, but only tested of `allocate`.
 - That a resized block moves to the very place that a new one would get.
 - Which devices and setups are refused, how large the bookkeeping is, that the accepted masks give every row `row_bytes` bytes, and which masks `Device.striped` picks.
