@@ -32,3 +32,48 @@ The two columns should agree, since the ticket and NOTES.md's rule 12 say that a
 - 5,832 combinations of extreme tenants, offsets, sizes and limits, on the calls that take them and on the constructors.
 - From 1 to 64 buffers growing in turn to 256 MiB in all, for one tenant and for one each. The slowest took 5 s.
 - Limits just under a block's price, with DDR4-like masks as well. bench/, demo/ and test/limit_time.stet give about what README.md says.
+
+## 2027-01-09, second review, at 36997cf
+
+This one looked where the first didn't: at long runs of ordinary work, at how much fits, at devices over 4 GiB, and at programs that import the package. The code hasn't changed since the first. "The 1 GiB device" is as above. I saw no wrong offset, lost data or panic.
+
+### Bugs
+**1. A tenant that works at a large limit takes minutes where a second would do.** On the 1 GiB device with 2 tenants, set tenant 0's limit, and `allocate(0, 4096)` until it's refused. Then use it as a cache, 100,000 times over: `allocate(0, 4096)`, and when that's refused, free the oldest block and allocate again.
+
+| Limit | Refusal | Each round | 100,000 rounds |
+|-|-|-:|-:|
+| none, so the device is full | `:no_room` | 0.004 ms | 0.4 s |
+| 8 MiB | `:over_limit` | 0.03 ms | 2.8 s |
+| 512 MiB | `:over_limit` | 1.8 ms | **177 s** |
+| 4 GiB, on the same device with 65,536 rows | `:over_limit` | 18 ms | not run (500 took 9 s) |
+
+The third row should take about as long as the first, since it makes the same calls with half as many blocks. The ticket for limits (commit 09045b9) says that a tenant at its limit who keeps asking mustn't hold up the others, though it sets a figure only for limits of 8 MiB. README.md does say that the time goes by how many bands are near the tenant's rows. But it gives 30 to 60 µs, and its list of longer cases leaves out a large limit. Blocks of 64 to 1,024 bytes that are freed at random are as slow.
+
+**2. An importer that keeps its allocators in a list, and writes to a block in a loop, can't be released.** Add the package to a new tool as slow/importer.sh does, with this as src/main.stet:
+
+```stet
+import local/guardrows { Allocator, Device }
+
+fn put(edit heaps: List<Allocator>, which: Int, text: Str) {
+  at = heaps[which].allocate(0, text.size)
+  edit bytes = heaps[which].block(0, at) else return
+  for i, byte in text.bytes { bytes[i] = byte }
+}
+
+fn main() {
+  var heaps: List<Allocator> = [Allocator.new(Device.striped(8, 256, 8192, 256), 2, 3)]
+  put(edit heaps, 0, "hello")
+}
+```
+
+It should be proved, since README.md says that keeping the allocator's claims "needs no steps of yours". It runs, but `stet prove`, `stet prove --thorough` and `stet release` all fail, with "the claim at deps/local.guardrows/core/accounts.stet:109 isn't proved". `stet prove` says that its search reached its limit, and asks for an `invariant` in the caller's loop. It passes if the loop is moved to a function that takes one `edit Allocator`, or is replaced by `copy_from`.
+
+**3. At a long distance, taking a row costs 100 times what README.md says.** Use the 1 GiB device with one tenant, no limit and a distance of 1000, and allocate 65,536 blocks of 4,096 bytes. Then repeat `allocate(0, 64)` and free that block. Each `allocate` gains one row, which README.md puts at about 0.3 ms. It took **32 ms**, and the `free` took 0.6 ms. The `allocate` took 10 ms at a distance of 512, 2 to 3 ms at 256, and 0.03 ms at 16.
+
+### A gap, for the owner to decide
+- **Some sizes leave nearly half of a tenant's rows unused, so larger blocks fit better than smaller ones.** On the 1 GiB device, one tenant allocates one size until it gets `:no_room`. It gets 517,440 blocks of 2,048 bytes (1,010 MiB), but only 266,833 of 2,112 bytes (537 MiB), and then 361,774 of 2,688 bytes (927 MiB). So padding each request by 576 bytes gets it 36% more blocks. With a limit of 8 MiB, blocks of 2,112 bytes come to 4.0 MiB, and those of 1,500 to 5.7 MiB. No rule is broken, but README.md only warns of what guards cost, and they're under 0.1% of the device here.
+
+### What else was tried, and found nothing
+- Three devices of 12 GiB: a striped one, one with a mask that uses bit 32, and one with 64 banks of 16 MiB rows. A block of over 4 GiB kept its last byte when it moved. In 1,500 random steps on each, with limits, every block kept its mark and was safe, and every guard came back.
+- 540 workloads with no limits, on four devices of 1 GiB, with 1 to 64 tenants: random replacement, a queue, taking and freeing one block, random resizes, and a full device. At distances of 2 and 16, none averaged over 0.1 ms a step. At 256, many took milliseconds, as in bug 3.
+- Importers that share an allocator between tasks, keep it in a record, copy one block to another, or fail in the middle of a write. Those are proved with no steps, and slow/importer.sh passes.
