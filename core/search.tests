@@ -1,6 +1,6 @@
-// A limit that's wrongly left low makes searches miss a place, but a later search often finds
-// another, so the rules can't be relied on to show it. Here each search is compared with the same
-// one on a copy in which every limit has been forgotten.
+// Limits may save a search time, but never change its answer. A search that misses one place often
+// finds another, so the rules can't be relied on to show that. Here each search is compared with
+// the same one on a copy in which every limit has been forgotten.
 
 import random
 import ./layout { Layout }
@@ -15,9 +15,10 @@ fn without_limits(books: Books, take memory: List<u8>) -> List<u8> {
   fresh
 }
 
-fn nearest_reach(books: Books, edit memory: [u8], owner: Owner, size: Int) -> Reach? {
-  for reach in [Reach.own_rows, Reach.same_band, Reach.nearby] {
-    if find_near(books, edit memory, owner, size, reach) is not none { return reach }
+// Each reach is only tried when those before it have found nothing.
+fn nearest_place(books: Books, edit memory: [u8], owner: Owner, size: Int) -> (Reach, Int)? {
+  for reach in Reach.all {
+    if find_near(books, edit memory, owner, size, reach) is some(start) { return (reach, start) }
   }
 
   none
@@ -25,14 +26,13 @@ fn nearest_reach(books: Books, edit memory: [u8], owner: Owner, size: Int) -> Re
 
 fn expect_same_searches(books: Books, edit memory: List<u8>, owner: Owner, size: Int, rows: Int) {
   var fresh = without_limits(books, memory)
-  expect nearest_reach(books, edit memory, owner, size)
-    == nearest_reach(books, edit fresh, owner, size)
+  expect nearest_place(books, edit memory, owner, size)
+    == nearest_place(books, edit fresh, owner, size)
   expect openings.start_territory(books, edit memory, rows, size)
     == openings.start_territory(books, edit fresh, rows, size)
-
-  // A new column is found at the rows that opened, and so needn't be the lowest.
-  expect (openings.start_column(books, edit memory, rows, 1) is none)
-    == (openings.start_column(books, edit fresh, rows, 1) is none)
+  expect openings.start_column(books, edit memory, rows, 1)
+    == openings.start_column(books, edit fresh, rows, 1)
+  expect find_place(books, edit memory, owner, size) == find_place(books, edit fresh, owner, size)
 }
 
 // A limit that's only a little too low hides just the largest place, so this looks for that one.
@@ -44,8 +44,8 @@ fn expect_largest_is_found(books: Books, edit memory: List<u8>, owner: Owner, re
   }
 
   if largest == 0 { return }
-  expect nearest_reach(books, edit memory, owner, largest)
-    == nearest_reach(books, edit fresh, owner, largest)
+  expect nearest_place(books, edit memory, owner, largest)
+    == nearest_place(books, edit fresh, owner, largest)
 }
 
 fn empty_books(device: Device, distance: Size) -> (Books, List<u8>) {
@@ -119,7 +119,7 @@ test "every kind of search tries a holding again when its rows change" {
   expect find_near(books, edit memory, 1, 1, reach) is not none
 }
 
-test "remembered limits never hide a place" {
+test "remembered limits never change which place is found" {
   var rng = random.new(each(0..48))
   bands = each(24, 160)
   (books, empty) = empty_books(Device.striped(4, bands, 1024, 64 << rng.below(5)), rng.below(4))
