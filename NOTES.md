@@ -1,6 +1,7 @@
 # Notes
 
 ## Open questions
+- `device_memory()` shows the bookkeeping's own bytes too, and a refusal may leave a note there of where it found no room. Rule 13 is read as covering every other answer, and not those bytes. Without the notes, a repeated refusal would search again from scratch. Is that wanted?
 - The ticket for `resize` says that a growing block stays where it is whenever the bytes after it are free. That can break rules 1, 3 and 8, which it doesn't name, so on those inputs the rules win and the block moves or is refused. Is that wanted for rule 3? It's read as covering a block that grows, and not just a new one. So a block moves to room in its tenant's rows, if there is any, before it takes a new row to stay.
 - The ticket has a resize refused for the same reason as a new block. If a block could safely grow where it is, and only its limit stops it, that could be `:no_room`, against rule 6. So it's `:over_limit`.
 
@@ -10,13 +11,14 @@
 3. If my block fits in rows that I already have, it goes there, whatever my limit is.
 4. A guard row holds nothing: no block, no bookkeeping, and nothing left of a freed block.
 5. The count of guard bytes is exact, and guards that nobody needs any more are given back at once.
-6. I'm refused for lack of room only if there's no safe place for my block, and no refusal changes a block, row, count or account.
+6. I'm refused for lack of room only if there's no safe place for my block.
 7. The local check says that a placement is safe exactly when it is.
 8. No call ever raises my footprint to more than my limit, and I'm refused for my limit only if no place is allowed.
 9. My account is exact, and nothing that another tenant does changes it.
 10. After an eviction, nothing of that tenant's is left in the device's blocks or rows, and everyone else's data is as it was.
 11. After a resize I have one block of the new size in place of the old one, and it keeps what I wrote, up to the smaller of the two sizes.
-12. A refused resize changes nothing, and no resize changes any other block.
+12. No resize changes any other block.
+13. A refused call changes nothing, not even the answer to a later call.
 
 ## Other rules
 - A row that's exactly `distance` away is within the distance, so two tenants always have at least `distance` empty rows between them.

@@ -67,6 +67,8 @@ A device can have up to 64 banks and 2^30 rows in all. Banks and row sizes are p
 
 A place is *allowed* if it's safe, and the footprint would then be at most the tenant's limit, or no larger than it was. If the place above isn't allowed, the block goes to one that is: near the tenant's rows, or else at an end of the device, where fewer guards are needed, or else anywhere. core/allowed.stet has that search.
 
+A refused call changes nothing for any later one. Every offset, refusal, account and count is the same as if it had never been made. The bookkeeping may note where it found no room, but that only saves later searches time.
+
 A row is given up with its last block, and so is any guard that only it needed. A block moves only when its tenant resizes it. core/search.stet is the place to start reading, and `stet doc core/search.stet --code` prints it without its proofs.
 
 ## Resizing a block
@@ -118,7 +120,7 @@ An eviction reads only the bands where its tenant has rows, and takes about as l
 - **An account is exact.** Its four totals are those of the bytes that the tenant holds, and its limit is the last one set. No call for another tenant changes it, and nor does a write to a block.
 - **A limit holds.** `allocate` and `resize` never raise a footprint to more than its limit, and no other call raises one at all. They fail with `:over_limit` only if there's a safe place and none is allowed. A block that has to move is counted in both places, so a resize can be refused though its result would be within the limit.
 - **A resize keeps what was written.** The tenant has one block of the new size in place of the old one, with the old contents up to the smaller size, and then zeros. The bytes that it gave up are 0 and nobody's, and every other block is as it was. It stays, moves to an allowed place or is refused by the rules in [Resizing a block](#resizing-a-block).
-- **A refusal harms nothing that you have.** A refused `allocate` or `resize` changes no block, row or account, and no byte outside the bookkeeping. But the bookkeeping may note where it found no room. That can change where a later block goes, and so how much that block adds to a footprint.
+- **A refusal harms nothing that you have.** A refused `allocate` or `resize` changes no block, row or account, and no byte outside the bookkeeping. That later blocks then go to the very same places is only tested.
 - **An eviction is complete.** It returns the number of the tenant's blocks, and leaves all of their bytes 0 and nobody's. The tenant has no rows, and keeps its limit. Everyone else has the same blocks, with the same contents.
 - **No memory is asked of the host's heap** by `allocate`, `free`, `resize`, `account`, `set_limit` or `evict`. The system may still give the device its pages only when they're first written, so wiping or moving a block can raise the memory that the program uses.
 
@@ -130,6 +132,7 @@ The claims are on the calls in guardrows.stet, and in rules.stet, which also def
 
 **Only tested:**
 - That calls return. tests/rules.tests holds random steps to a plain version of the rules, on random masks and distances, and test/large.stet fills devices with the largest rows, the most banks and a million tenants.
+- That a refused call changes no later answer. tests/refusals.tests makes random calls with and without refusals, and core/search.tests holds each search to the answer that it gives with no notes.
 - That a repeated `:no_room` costs at most a few times as much as making the local check on every row. test/search_time.stet times that on random devices, distances and layouts, and fails at 50 times.
 - That a refusal at a limit takes under a millisecond on average, with 64 tenants at limits of 8 MiB on the 1 GiB device, and that an eviction's time doesn't go by the size of the device. test/limit_time.stet times both.
 - That a block goes where it would with no limit, whenever that's allowed. It's proved of the function that chooses, but only tested of `allocate`.

@@ -5,7 +5,7 @@ part proofs/openings
 import ./bands { BandRange }
 import ./books as bookkeeping { Books, open_tree, openings_were_searched, ready_books_have_trees }
 import ./cells { Span }
-import ./device as mapping { cell_bytes }
+import ./device as mapping { Row, cell_bytes }
 import ./layout { only_changed }
 import ./owners { Owner }
 import ./runs { limit_for, reach_of_runs, scan_band }
@@ -131,14 +131,20 @@ pub fn start_column(books: Books, edit memory: [u8], rows_held: Int, size: Int) 
   while books.openings.first_fit(memory, open_tree, open_column, height, 0) is some(band) {
     invariant is_searched(books, old memory, memory)
 
-    var tallest = 0
+    // The lowest column of all goes through this band, even if it was noted at a higher one.
+    var tallest = 0, lowest: Row? = none
     for bank in 0..books.device.banks {
-      column = column_through(books, memory, bank, band, height)
-      if column.size() == height {
-        return first_place_in(books, memory, bank, column.last, size)
-      }
+      invariant if lowest is some(top) { is_open_row(books.ledger(memory).usage, top) }
 
+      column = column_through(books, memory, bank, band, height)
       tallest = max(tallest, column.size())
+      if column.size() == height and column.last < (lowest?.row else books.bands.count) {
+        lowest = Row { bank, row: column.last }
+      }
+    }
+
+    if lowest is some(top) {
+      return first_place_in(books, memory, top.bank, top.row, size)
     }
 
     spec last = memory

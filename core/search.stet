@@ -4,6 +4,9 @@
 //
 // A safe place either has only open rows, or has one that's within the distance of one of the
 // owner's holdings. So if all of these searches fail, there's no safe place at all.
+//
+// A refused request lowers limits too, so they may only ever save time. Each search has to give the
+// answer that it would give if every limit were unknown.
 
 part proofs/search
 
@@ -306,8 +309,16 @@ fn settle(books: Books, memory: [u8], probe: Probe, start: Int) -> Int {
   proved require usage.is_place(rule_for(books, memory, probe), start, start + probe.size)
   claim usage.is_place(rule_for(books, memory, probe), result, result + probe.size)
 
-  home = books.cells.of_band(books.holdings.band(probe.holding))
+  band = books.holdings.band(probe.holding)
+  home = books.cells.of_band(band)
   if start > home.start or books.cells.is_blocked(memory, start - 1) { return start }
+
+  // A place between two holdings stays where it is, whichever of them it was found from.
+  prove books.ledger(memory).holdings.is_valid()
+  if books.holdings.next_band(memory, probe.owner, books.cells.band_of(start)) != band {
+    return start
+  }
+
   end = start + probe.size
   most = max(home.end - end, 0)
   run_end(
@@ -415,7 +426,7 @@ pub fn remove_block(books: Books, edit memory: [u8], owner: Owner, block: Span) 
 }
 
 // Call this after removing a block whose rows are all still held. Any new place overlaps the block,
-// so it's enough for searches to come back to the block's own holdings.
+// so it's enough for most searches to come back to the block's own holdings.
 fn note_freed_cells(books: Books, edit memory: [u8], owner: Owner, block: Span) {
   spec before = books.ledger(old memory)
 
@@ -446,6 +457,7 @@ fn note_freed_cells(books: Books, edit memory: [u8], owner: Owner, block: Span) 
     proof_only(:own(owner)),
   )
   is_enclosed = books.cells.is_blocked(memory, start - 1) and books.cells.is_blocked(memory, end)
+  if not is_enclosed { forget_same_banks(books, edit memory, owner, block) }
   for band in books.cells.band_of(block.start)..books.cells.band_of(block.end - 1) + 1 {
     invariant books.differ_in_limits(old memory, memory)
     invariant books.openings.forest(memory) == before.openings
@@ -460,7 +472,6 @@ fn note_freed_cells(books: Books, edit memory: [u8], owner: Owner, block: Span) 
     if is_enclosed { continue }
 
     // The run might go on into a row that the owner could take.
-    raise_limit(books, edit memory, holding, :same_banks, unknown)
     raise_limit(books, edit memory, holding, :same_band, unknown)
     raise_limit(books, edit memory, holding, :nearby, unknown)
   }
@@ -474,6 +485,32 @@ fn note_freed_cells(books: Books, edit memory: [u8], owner: Owner, block: Span) 
     end,
     is_enclosed,
   )
+}
+
+// Each holding searches its own set of banks, and so may find a place by some freed cells that
+// their own holding doesn't.
+fn forget_same_banks(books: Books, edit memory: [u8], owner: Owner, freed: Span) {
+  spec before = books.ledger(old memory)
+
+  proved require books.is_ready(memory) and freed.is_in(books.device)
+  claim books.differ_in_limits(old memory, memory)
+    and books.openings.forest(memory) == before.openings
+  claim are_raised(before.holdings, books.holdings.map(memory))
+
+  affected = books.bands.widen(reach_of_runs(books, memory, bands_under(books, freed)), 1)
+  for band in affected.first..affected.last + 1 {
+    invariant books.differ_in_limits(old memory, memory)
+    invariant books.openings.forest(memory) == before.openings
+      and are_raised(before.holdings, books.holdings.map(memory))
+
+    proof ready_books_have_trees(books, memory)
+    holding = books.holdings.find(memory, owner, band) else continue
+    raise_limit(books, edit memory, holding, :same_banks, unknown)
+  }
+}
+
+fn bands_under(books: Books, span: Span) -> BandRange {
+  BandRange { first: books.cells.band_of(span.start), last: books.cells.band_of(span.end - 1) }
 }
 
 fn raise_limit(books: Books, edit memory: [u8], holding: Int, reach: Reach, cells: Int) {
@@ -518,12 +555,7 @@ fn note_released_rows(books: Books, edit memory: [u8], block: Span) {
   }
 
   bands = books.bands
-  under = BandRange {
-    first: books.cells.band_of(block.start),
-    last: books.cells.band_of(block.end - 1),
-  }
-
-  unguarded = bands.widen(under, bands.distance)
+  unguarded = bands.widen(bands_under(books, block), bands.distance)
   openings.note_opened(books, edit memory, unguarded)
   proof ready_books_have_trees(books, memory)
   spec opened = books.openings.forest(memory)

@@ -11,6 +11,12 @@ spec fn is_passed(usage: Usage, forest: Forest, band: Int, size: Int) -> Bool {
   forest.limit(band, open_rows) < min(size, unknown) or usage.is_band_limited(:open, band, size - 1)
 }
 
+spec fn is_open_row(usage: Usage, row: Row) -> Bool {
+  0 <= row.bank < usage.device.banks
+    and 0 <= row.row < usage.device.rows
+    and usage.allows(:open, row.bank, row.row)
+}
+
 proof fn unknown_limits_hide_nothing(usage: Usage, forest: Forest) {
   require every band in 0..usage.device.rows { forest.limit(band, open_rows) == unknown }
   claim hide_nothing(usage, forest)
