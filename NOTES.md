@@ -2,13 +2,11 @@
 
 ## Open questions
 - `device_memory()` shows the bookkeeping's own bytes too, and a refusal may leave a note there of where it found no room. Rule 13 is read as covering every other answer, and not those bytes. Without the notes, a repeated refusal would search again from scratch. Is that wanted?
-- The ticket for `resize` says that a growing block stays where it is whenever the bytes after it are free. That can break rules 1, 3 and 8, which it doesn't name, so on those inputs the rules win and the block moves or is refused. Is that wanted for rule 3? It's read as covering a block that grows, and not just a new one. So a block moves to room in its tenant's rows, if there is any, before it takes a new row to stay.
-- The ticket has a resize refused for the same reason as a new block. If a block could safely grow where it is, and only its limit stops it, that could be `:no_room`, against rule 6. So it's `:over_limit`.
 
 ## Rules that must always hold
 1. No row with my data is within the distance of a row with anyone else's in the same bank, or shared with anyone. The bookkeeping is someone else.
 2. My block is mine alone. It overlaps no other, keeps what I wrote, and only I can free it, unless the host evicts me.
-3. If my block fits in rows that I already have, it goes there, whatever my limit is.
+3. If my block fits in rows that I already have, it goes there, whatever my limit is. That goes for a block that grows, too.
 4. A guard row holds nothing: no block, no bookkeeping, and nothing left of a freed block.
 5. The count of guard bytes is exact, and guards that nobody needs any more are given back at once.
 6. I'm refused for lack of room only if there's no safe place for my block.
