@@ -1,8 +1,8 @@
 // A tenant that works at its limit mustn't hold up the others, however large the limit is. This
-// times such tenants on README.md's 1 GiB device, and on one of 8 GiB.
+// times such tenants on README.md's 1 GiB device, on one of 8 GiB, and on random ones.
 
 import guardrows { Allocator, Device }
-import random
+import random { Rng }
 
 const mib = 1 << 20
 const rounds = 100_000
@@ -90,7 +90,68 @@ fn ask_with_lone_rows() {
   check_average("a refusal with 190 lone rows", total, refusals, 1ms)
 }
 
+// Some tenants take turns to ask for blocks, and each frees one of its own when it's refused.
+data Caches { heap: Allocator, blocks: List<Deque<Int>>, smallest: Int, largest: Int, rng: Rng }
+
+fn Caches.new(seed: Int, limit: Int) -> Caches {
+  var rng = random.new(seed)
+  banks = 4 << rng.below(4)
+  device = Device.striped(banks, 8192, 131_072 / banks, 64 << rng.below(6))
+  var heap = Allocator.new(device, distance: rng.below(5), tenants: rng.between(1, 3))
+  for tenant in 0..heap.tenants { heap.set_limit(tenant, limit) }
+  blocks = List.filled(heap.tenants, Deque<Int>())
+  largest = 1024 << rng.below(10)
+  smallest = largest >> rng.below(5)
+  Caches { heap, blocks, smallest, largest, rng }
+}
+
+// Returns the time that the next few refusals took. A block is freed from among the `oldest`.
+fn Caches.time_refusals(edit self, count: Int, oldest: Int) -> Duration {
+  var total = 0s, refusals = 0
+  while refusals < count {
+    (tenant, size) = (@rng.below(@heap.tenants), @rng.between(@smallest, @largest))
+    start = Clock.monotonic()
+    offset = @heap.allocate(tenant, size) catch :over_limit {
+      total += Clock.monotonic() - start
+      refusals += 1
+      @free_one(tenant, oldest)
+      continue
+    }
+
+    @blocks[tenant].push_back(offset)
+  }
+
+  total
+}
+
+fn Caches.free_one(edit self, tenant: Int, oldest: Int) {
+  edit own = @blocks[tenant]
+  index = @rng.below(min(oldest, own.size))
+  @heap.free(tenant, own[index])
+  own[index] = own[0]
+  _ = own.pop_front()
+}
+
+// The best of a few times leaves out the machine's noise, and work that only the first calls do.
+fn refusal_time(seed: Int, limit: Int) -> Duration {
+  var caches = Caches.new(seed, limit), best = 1h
+  oldest = if seed % 2 == 0 { 1 } else { Int.max_value() }
+  for _ in 0..5 { best = min(best, caches.time_refusals(100, oldest) / 100) }
+  best
+}
+
+// A refusal's time doesn't go by the size of the limit, so 32 times the limit is far from 32 times
+// as slow.
+fn check_any_caches(seed: Int) {
+  (small, large) = (refusal_time(seed, 8 * mib), refusal_time(seed, 256 * mib))
+  if large > small * 8 {
+    Console.print("seed {seed}: a refusal takes {small} at 8 MiB, and {large} at 256 MiB")
+    panic("a refusal takes far longer at a larger limit")
+  }
+}
+
 fn main() {
+  for seed in 0..30 { check_any_caches(seed) }
   ask_with_lone_rows()
   replace_at_random()
   replace_the_oldest(8192, 8 * mib)
