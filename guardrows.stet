@@ -200,7 +200,9 @@ pub fn Allocator.allocate(edit self, tenant: Int, size: Int) -> Int fails Refusa
   preferred = found else fail :no_room
   prove (old self).is_safe_place(tenant, preferred * cell_bytes, size)
   proof search_keeps_allowed((old self).ledger(), @ledger(), owner, preferred, cells)
-  start = allowed.choose_place(@books, @tables(), owner, preferred, cells) else fail :over_limit
+  chosen = allowed.choose_place(@books, edit @memory[..@bookkeeping_bytes], owner, preferred, cells)
+  proof same_totals_same_accounts(old self, self, none)
+  start = chosen else fail :over_limit
   block = Span { start, end: start + cells }
   search.add_block(@books, edit @memory[..@bookkeeping_bytes], owner, block)
   proof same_totals_same_accounts(old self, self, tenant)

@@ -4,16 +4,20 @@
 // A place is cheaper than its shape makes it only if it shares rows with its owner's footprint, or
 // is so near an end of the device that it needs fewer guards. So the search tries those first, and
 // goes through the rest of the device only if some shape is affordable at its full price.
+//
+// The trees' limits let it skip whatever has no room, such as the inside of a large territory. They
+// don't change its answer, since each part of it finds the lowest allowed place that there is.
 
 part proofs/allowed
 
-import ./books as bookkeeping { Books, Ledger }
+import ./books as bookkeeping { Books, Ledger, ready_books_have_trees }
 import ./cells { Span }
 import ./device as mapping { Device }
+import ./openings
 import ./owners { Owner, nobody }
 import ./prices { Budget, affordable_banks, first_affordable, is_affordable, price }
 import ./runs { run_start, scan_band }
-import ./search { safe, safe_banks }
+import ./search { is_searchable, safe, safe_banks }
 import ./stripes { Banks }
 import ./usage { Rule, Usage }
 
@@ -34,23 +38,44 @@ pub spec fn is_allowed(ledger: Ledger, owner: Owner, start: Int, end: Int) -> Bo
   ledger.usage.is_place(safe(owner), start, end) and is_within_limit(ledger, owner, start, end)
 }
 
+pub spec fn has_no_own_place(usage: Usage, owner: Owner, size: Int) -> Bool {
+  every start in 0..usage.device.cell_count() {
+    not usage.is_place(:own(owner), start, start + size)
+  }
+}
+
 // Returns the first cell of an allowed place for `size` cells, which is `preferred` if that's one.
-pub fn choose_place(books: Books, memory: [u8], owner: Owner, preferred: Int, size: Int) -> Int? {
-  spec ledger = books.ledger(memory)
+// That has to be in the owner's rows if any place is.
+pub fn choose_place(
+  books: Books,
+  edit memory: [u8],
+  owner: Owner,
+  preferred: Int,
+  size: Int,
+) -> Int? {
+  spec ledger = books.ledger(old memory)
 
   require memory.size >= books.end
-  proved require books.is_valid(memory) and nobody < owner < books.accounts.count
+  proved require is_searchable(books, memory) and nobody < owner < books.accounts.count
   proved require ledger.usage.is_place(safe(owner), preferred, preferred + size)
+  proved require ledger.usage.is_place(:own(owner), preferred, preferred + size)
+    or has_no_own_place(ledger.usage, owner, size)
+  claim books.differ_in_limits(old memory, memory) and is_searchable(books, memory)
   claim if result is some(start) { is_allowed(ledger, owner, start, start + size) }
   claim result == preferred or not is_allowed(ledger, owner, preferred, preferred + size)
   claim result is not none
     or every start in 0..books.cells.count { not is_allowed(ledger, owner, start, start + size) }
 
+  proof ready_books_have_trees(books, memory)
   rows = prices.spare_rows(books, memory, owner) else return preferred
   request = Request { owner, size, rows }
   place = Span { start: preferred, end: preferred + size }
   if is_affordable(books, memory, request.budget(), place) { return preferred }
-  find_place(books, memory, request)
+  proof if ledger.usage.is_place(:own(owner), place.start, place.end) {
+    prices.own_rows_are_free(ledger.usage, owner, place.start, place.end)
+  }
+
+  find_place(books, edit memory, request)
 }
 
 // Whether an owner's limit lets it have some cells as well.
@@ -63,54 +88,108 @@ pub fn limit_allows(books: Books, memory: [u8], owner: Owner, span: Span) -> Boo
   is_affordable(books, memory, Budget { owner, rows }, span)
 }
 
-fn find_place(books: Books, memory: [u8], request: Request) -> Int? {
-  spec usage = books.ledger(memory).usage
+fn find_place(books: Books, edit memory: [u8], request: Request) -> Int? {
+  spec usage = books.ledger(old memory).usage
 
-  proved require may_ask(books, memory, request)
+  proved require may_search(books, memory, request)
+  claim books.differ_in_limits(old memory, memory) and is_searchable(books, memory)
   claim if result is some(start) { request.is_met(usage, start) }
   claim result is not none or request.is_unmet(usage, 0, books.cells.count)
 
-  if find_by_holdings(books, memory, request) is some(start) { return start }
+  if find_in_scope(books, edit memory, request, :near_holdings) is some(start) { return start }
 
+  proof ready_books_have_trees(books, memory)
   (count, distance) = (books.bands.count, books.bands.distance)
   if find_in_bands(books, memory, request, 0, distance) is some(start) { return start }
   if find_in_bands(books, memory, request, count - distance, count) is some(start) { return start }
   if prices.is_any_shape_affordable(books, memory, request.rows, request.size) {
-    return find_in_bands(books, memory, request, 0, count)
+    return find_in_scope(books, edit memory, request, :anywhere)
   }
 
-  proof far_places_are_too_dear(books.ledger(memory), request)
+  proof far_places_are_too_dear(usage, request)
   none
 }
 
-// Tries each place whose guards could reach the owner's.
-fn find_by_holdings(books: Books, memory: [u8], request: Request) -> Int? {
-  spec ledger = books.ledger(memory)
+// A place is near a holding if its guards could reach the holding's.
+type Scope = near_holdings | anywhere
 
-  proved require may_ask(books, memory, request)
-  claim if result is some(start) { request.is_met(ledger.usage, start) }
-  claim result is not none or are_holdings_tried(ledger, request, books.bands.count)
+// Returns the lowest allowed place in a scope. It only reads the stretches that have room.
+fn find_in_scope(books: Books, edit memory: [u8], request: Request, scope: Scope) -> Int? {
+  spec usage = books.ledger(old memory).usage
 
-  reach = 2 * books.bands.distance
-  var from = 0, tried = 0
-  prove ledger.holdings.is_valid()
-  while books.holdings.next_band(memory, request.owner, from) is some(band) {
-    invariant 0 <= from <= books.bands.count and are_holdings_tried(ledger, request, from)
-    invariant request.is_unmet(
-      ledger.usage,
-      books.device.band_start(from - reach) - request.size + 1,
-      tried,
-    )
+  proved require may_search(books, memory, request)
+  claim books.differ_in_limits(old memory, memory) and is_searchable(books, memory)
+  claim if result is some(start) { request.is_met(usage, start) }
+  claim result is not none or request.is_tried(usage, scope, books.cells.count)
 
-    starts = starts_touching(books, band - reach, band + reach + 1, request.size)
-    untried = Span { start: max(starts.start, tried), end: starts.end }
-    if find_among(books, memory, request, untried) is some(start) { return start }
-    proof mapping.bands_have_their_sizes(books.device, from - reach, band - reach)
-    proof mapping.bands_are_even(books.device, band - reach)
-    (from, tried) = (band + 1, starts.end)
+  // A safe place grows a territory or is all open. These are where the next of each kind could be.
+  var from = 0, growth = 0, open = 0
+  proof ready_books_have_trees(books, memory)
+  while next_stretch(books, memory, request, scope, from) is some(starts) {
+    invariant books.differ_in_limits(old memory, memory) and is_searchable(books, memory)
+    invariant books.is_valid(memory) and from >= 0 and request.is_tried(usage, scope, from)
+    invariant every start in from..growth {
+      not search.is_growth(usage, request.owner, start, start + request.size)
+    }
+
+    invariant every start in from..open { not usage.is_place(:open, start, start + request.size) }
+
+    if growth <= starts.start {
+      growth = search.skip_to_growth(books, edit memory, request.owner, request.size, starts.start)
+    }
+
+    if open <= starts.start {
+      open = openings.skip_to_open(books, edit memory, request.size, starts.start)
+    }
+
+    proof ready_books_have_trees(books, memory)
+    roomy = Span { ..starts, start: min(growth, open) }
+    prove request.is_unmet(usage, starts.start, roomy.start)
+    if find_among(books, memory, request, roomy) is some(start) { return start }
+    from = max(roomy.start, roomy.end)
   }
 
   none
+}
+
+// Returns the next few starts in a scope, from a cell on. A stretch takes in all the holdings that
+// are close together, since looking for room costs as much as reading the bands around one.
+fn next_stretch(books: Books, memory: [u8], request: Request, scope: Scope, from: Int) -> Span? {
+  spec usage = books.ledger(memory).usage
+
+  proved require may_ask(books, memory, request) and from >= 0
+  claim if result is some(starts) {
+    from <= starts.start <= books.cells.count and request.may_start(books, starts)
+  }
+
+  claim every start in from..(result?.start else books.cells.count) {
+    not request.is_in_scope(usage, scope, start)
+  }
+
+  if from > books.cells.count - request.size { return none }
+  reach = 2 * books.bands.distance
+  var first = books.cells.band_of(from), last = first + 2 * reach
+  if scope is :near_holdings {
+    prove books.ledger(memory).holdings.is_valid()
+    lowest = books.holdings.next_band(memory, request.owner, max(first - reach, 0))
+    proof skipped_bands_are_empty(
+      books.ledger(memory),
+      request.owner,
+      max(first - reach, 0),
+      lowest else books.bands.count,
+    )
+    first = try lowest
+    last = first
+    while books.holdings.next_band(memory, request.owner, last + 1) is some(band)
+        and band <= first + 2 * reach {
+      invariant 0 <= last < books.bands.count
+
+      last = band
+    }
+  }
+
+  starts = starts_touching(books, first - reach, last + reach + 1, request.size)
+  Span { ..starts, start: max(starts.start, from) }
 }
 
 fn find_in_bands(books: Books, memory: [u8], request: Request, first: Int, end: Int) -> Int? {
@@ -131,8 +210,8 @@ fn starts_touching(books: Books, first: Int, end: Int, size: Int) -> Span {
   }
 }
 
-// Finds an allowed place, if any of some starts has one. Most bands are passed over by a scan for
-// room in usable rows.
+// Returns the lowest of some starts that has an allowed place. Most bands are passed over by a scan
+// for room in usable rows.
 fn find_among(books: Books, memory: [u8], request: Request, starts: Span) -> Int? {
   spec usage = books.ledger(memory).usage
 
@@ -160,7 +239,11 @@ fn find_among(books: Books, memory: [u8], request: Request, starts: Span) -> Int
       :fits_at(lowest) => {
         place = Span { start: lowest, end: lowest + request.size }
         proof usable_place_is_safe(usage, request, lowest)
-        if is_affordable(books, memory, request.budget(), place) { return lowest }
+        if starts.start <= lowest < starts.end
+            and is_affordable(books, memory, request.budget(), place) {
+          return lowest
+        }
+
         end = min(books.cells.of_band(band).end, starts.end)
         start = first_allowed(books, memory, request, Span { start, end })
         if start < end { return start }

@@ -15,6 +15,7 @@ fn any_books(edit rng: Rng) -> (Books, List<u8>) {
   device = Device.new(rng.between(4, 36), 4096 >> bank_bits, masks)
   books = Books.new(edit layout, device, rng.below(4), 3)
   var memory = List.filled(layout.size, u8(0))
+  openings.prepare(books, edit memory)
   for _ in 0..rng.below(12) {
     size = 1 + rng.below(128 >> rng.below(6))
     last = books.cells.count - size
@@ -34,23 +35,28 @@ fn is_safe_place(books: Books, memory: [u8], taker: Owner, place: Span) -> Bool 
   books.is_clear(memory, taker, place)
 }
 
+fn safe_places(books: Books, memory: [u8], size: Int) -> List<Span> {
+  List
+    .filled_by(books.cells.count - size + 1, start => Span { start, end: start + size })
+    .filter(place => is_safe_place(books, memory, owner, place))
+}
+
 test "a place is found as soon as the limit allows any" {
   var rng = random.new(each(0..1500))
   (books, filled) = any_books(edit rng)
   var memory = copy filled
   size = 1 + rng.below(200 >> rng.below(7))
-  places = List
-    .filled_by(books.cells.count - size + 1, start => Span { start, end: start + size })
-    .filter(place => is_safe_place(books, memory, owner, place))
+  places = safe_places(books, memory, size)
   if places.is_empty() { return }
 
-  preferred = places[rng.below(places.size)].start
+  in_own_rows = places.first_where(place => search.is_own_place(books, memory, owner, place))
+  preferred = in_own_rows?.start else places[rng.below(places.size)].start
   footprint = books.accounts.total(memory, owner, :footprint)
   var rows = 0
   loop {
     books.accounts.set_limit(edit memory, owner, (footprint + rows) * books.device.row_bytes)
     budget = Budget { owner, rows }
-    start = choose_place(books, memory, owner, preferred, size) else {
+    start = choose_place(books, edit memory, owner, preferred, size) else {
       expect not places.any(place => is_affordable(books, memory, budget, place))
       rows += 1
       continue
@@ -60,4 +66,29 @@ test "a place is found as soon as the limit allows any" {
     expect places.has(place) and is_affordable(books, memory, budget, place)
     return
   }
+}
+
+test "each scope gives its lowest allowed place, whatever earlier searches have noted" {
+  var rng = random.new(each(0..300))
+  (books, filled) = any_books(edit rng)
+  var memory = copy filled
+  for _ in 0..6 {
+    request = Request { owner, size: 1 + rng.below(200 >> rng.below(5)), rows: rng.below(40) }
+    if search.has_own_place(books, edit memory, owner, request.size) { continue }
+    places = safe_places(books, memory, request.size)
+      .filter(place => is_affordable(books, memory, request.budget(), place))
+    expect find_in_scope(books, edit memory, request, :near_holdings)
+      == places.first_where(place => is_near_a_holding(books, memory, place))?.start
+    expect find_in_scope(books, edit memory, request, :anywhere) == places.first()?.start
+  }
+}
+
+fn is_near_a_holding(books: Books, memory: [u8], place: Span) -> Bool {
+  reach = 2 * books.bands.distance
+  (first, last) = (books.cells.band_of(place.start), books.cells.band_of(place.end - 1))
+  for band in max(first - reach, 0)..min(last + reach + 1, books.bands.count) {
+    if books.holdings.banks_in(memory, owner, band) != 0 { return true }
+  }
+
+  false
 }

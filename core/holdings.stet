@@ -118,6 +118,16 @@ pub fn Holdings.band(self, holding: Int) -> Int {
   holding >> @bank_bits
 }
 
+// The lowest number that a holding in a band can have.
+pub fn Holdings.first_in(self, band: Int) -> Int {
+  proved require 0 <= band <= @bands
+  claim result >= 0 and every holding in 0..@trees.nodes {
+    (holding >= result) == (band_of(@bank_bits, holding) >= band)
+  }
+
+  band << @bank_bits
+}
+
 pub fn Holdings.banks(self, memory: [u8], holding: Int) -> Banks {
   claim if 0 <= holding < @trees.nodes and @trees.end <= memory.size {
     result == @slots(memory).banks(holding)
@@ -189,7 +199,7 @@ pub fn Holdings.next_band(self, memory: [u8], owner: Owner, from: Int) -> Int? {
     holding_is_found(map, owner, band)
   }
 
-  holding = try @trees.first_from(memory, owner, from << @bank_bits)
+  holding = try @trees.first_from(memory, owner, @first_in(from))
   proof node_is_a_holding(map, owner, holding)
   @band(holding)
 }

@@ -21,6 +21,9 @@ pub type Scan = fits_at(Int) | too_short(Shortfall)
 // `longest` cells, and touches `band`.
 pub data Shortfall { start: Int, end: Int, longest: Int, band: Int }
 
+// A place starts at `start`, and was found by a scan from `band`.
+pub data Fit { band: Int, start: Int }
+
 // Combines two that overlap or meet. Of two equal runs, it keeps the higher band.
 pub fn Shortfall.joined(self, other: Shortfall) -> Shortfall {
   claim result.start == min(@start, other.start) and result.end == max(@end, other.end)

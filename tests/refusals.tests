@@ -131,6 +131,18 @@ test "refusals change no later answer, for blocks of up to 80 bands" {
   twins.run(steps: 200, largest: 80 * twins.asked.device.band_bytes())
 }
 
+test "refusals change no later answer, for tenants at tight limits" {
+  var twins = Twins.new(each(0..30), each(1..4), 128)
+  for _ in 0..30 {
+    for tenant in 0..twins.asked.tenants {
+      spare = twins.rng.below(16) * twins.asked.device.row_bytes
+      twins.set_limit(tenant, twins.asked.account(tenant).footprint + spare)
+    }
+
+    twins.run(steps: 10, largest: twins.asked.device.band_bytes())
+  }
+}
+
 test "refusals change no later answer, for any seed" (seed: u32) {
   var twins = Twins.new(seed, 2, 40)
   twins.run(steps: 100, largest: 4096)

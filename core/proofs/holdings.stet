@@ -203,6 +203,13 @@ pub proof fn node_is_a_holding(map: HoldingMap, owner: Int, holding: Int) {
   prove map.slots.is_tidy() and map.slots.is_holding(holding, owner, band)
 }
 
+pub proof fn holdings_are_in_order(map: HoldingMap, owner: Int, holding: Int) {
+  require 0 <= holding <= 1 << 56, map.is_valid()
+  claim every band in 0..band_of(map.slots.bank_bits, holding) {
+    map.slots.holding(owner, band) < holding
+  }
+}
+
 pub proof fn limit_was_set(
   before: HoldingMap,
   after: HoldingMap,

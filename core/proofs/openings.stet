@@ -39,12 +39,19 @@ proof fn lowering_hides_nothing(
   claim hide_nothing(usage, after)
 }
 
-proof fn passed_bands_have_no_place(usage: Usage, forest: Forest, size: Int) {
-  require hide_nothing(usage, forest),
-    every band in 0..usage.device.rows { is_passed(usage, forest, band, size) }
-  claim every start in 0..usage.device.cell_count() {
-    not usage.is_place(:open, start, start + size)
+// No open place is all in the bands from first up to end.
+spec fn has_no_place(usage: Usage, size: Int, first: Int, end: Int) -> Bool {
+  every start in 0..usage.device.cell_count() {
+    usage.device.band_of(start) < first
+      or usage.device.band_of(start + size - 1) >= end
+      or not usage.is_place(:open, start, start + size)
   }
+}
+
+proof fn passed_bands_have_no_place(usage: Usage, forest: Forest, size: Int, first: Int, end: Int) {
+  require hide_nothing(usage, forest),
+    every band in first..end { is_passed(usage, forest, band, size) }
+  claim has_no_place(usage, size, first, end)
 }
 
 pub proof fn adding_hides_nothing(
