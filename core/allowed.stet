@@ -15,7 +15,7 @@ import ./cells { Span }
 import ./device as mapping { Device }
 import ./openings
 import ./owners { Owner, nobody }
-import ./prices { Budget, affordable_banks, first_affordable, is_affordable, price }
+import ./prices { Budget, Shapes, affordable_banks, first_affordable, is_affordable, price }
 import ./runs { run_start, scan_band }
 import ./search { is_searchable, safe, safe_banks }
 import ./stripes { Banks }
@@ -96,14 +96,17 @@ fn find_place(books: Books, edit memory: [u8], request: Request) -> Int? {
   claim if result is some(start) { request.is_met(usage, start) }
   claim result is not none or request.is_unmet(usage, 0, books.cells.count)
 
-  if find_in_scope(books, edit memory, request, :near_holdings) is some(start) { return start }
+  var shapes = Shapes { size: request.size }
+  if find_in_scope(books, edit memory, request, :near_holdings, edit shapes) is some(start) {
+    return start
+  }
 
   proof ready_books_have_trees(books, memory)
   (count, distance) = (books.bands.count, books.bands.distance)
   if find_in_bands(books, memory, request, 0, distance) is some(start) { return start }
   if find_in_bands(books, memory, request, count - distance, count) is some(start) { return start }
-  if prices.is_any_shape_affordable(books, memory, request.rows, request.size) {
-    return find_in_scope(books, edit memory, request, :anywhere)
+  if not shapes.cost_more(books, memory, request.rows) {
+    return find_in_scope(books, edit memory, request, :anywhere, edit shapes)
   }
 
   proof far_places_are_too_dear(usage, request)
@@ -113,11 +116,19 @@ fn find_place(books: Books, edit memory: [u8], request: Request) -> Int? {
 // A place is near a holding if its guards could reach the holding's.
 type Scope = near_holdings | anywhere
 
-// Returns the lowest allowed place in a scope. It only reads the stretches that have room.
-fn find_in_scope(books: Books, edit memory: [u8], request: Request, scope: Scope) -> Int? {
+// Returns the lowest allowed place in a scope. It only reads the stretches that have room, and
+// might be cheap enough.
+fn find_in_scope(
+  books: Books,
+  edit memory: [u8],
+  request: Request,
+  scope: Scope,
+  edit shapes: Shapes,
+) -> Int? {
   spec usage = books.ledger(old memory).usage
 
-  proved require may_search(books, memory, request)
+  proved require may_search(books, memory, request) and shapes.are_known(usage, request.size)
+  claim shapes.are_known(usage, request.size)
   claim books.differ_in_limits(old memory, memory) and is_searchable(books, memory)
   claim if result is some(start) { request.is_met(usage, start) }
   claim result is not none or request.is_tried(usage, scope, books.cells.count)
@@ -127,6 +138,7 @@ fn find_in_scope(books: Books, edit memory: [u8], request: Request, scope: Scope
   proof ready_books_have_trees(books, memory)
   while next_stretch(books, memory, request, scope, from) is some(starts) {
     invariant books.differ_in_limits(old memory, memory) and is_searchable(books, memory)
+    invariant shapes.are_known(usage, request.size)
     invariant books.is_valid(memory) and from >= 0 and request.is_tried(usage, scope, from)
     invariant every start in from..growth {
       not search.is_growth(usage, request.owner, start, start + request.size)
@@ -145,11 +157,33 @@ fn find_in_scope(books: Books, edit memory: [u8], request: Request, scope: Scope
     proof ready_books_have_trees(books, memory)
     roomy = Span { ..starts, start: min(growth, open) }
     prove request.is_unmet(usage, starts.start, roomy.start)
-    if find_among(books, memory, request, roomy) is some(start) { return start }
     from = max(roomy.start, roomy.end)
+    if roomy.size() <= 0 or are_too_dear(books, memory, request, roomy, edit shapes) { continue }
+    if find_among(books, memory, request, roomy) is some(start) { return start }
   }
 
   none
+}
+
+// Whether the cheapest shape would be too dear at some starts, even if it shared all the rows that
+// it could. That settles a lone row's surroundings without pricing each place there.
+fn are_too_dear(
+  books: Books,
+  memory: [u8],
+  request: Request,
+  starts: Span,
+  edit shapes: Shapes,
+) -> Bool {
+  spec usage = books.ledger(memory).usage
+
+  proved require may_ask(books, memory, request) and shapes.are_known(usage, request.size)
+  proved require request.may_start(books, starts) and starts.start < starts.end
+  claim shapes.are_known(usage, request.size)
+  claim not result or request.is_unmet(usage, starts.start, starts.end)
+
+  cells = Span { ..starts, end: starts.end + request.size - 1 }
+  saved = prices.most_saved(books, memory, request.owner, cells)
+  shapes.cost_more(books, memory, request.rows + saved)
 }
 
 // Returns the next few starts in a scope, from a cell on. A stretch takes in all the holdings that

@@ -77,9 +77,11 @@ test "each scope gives its lowest allowed place, whatever earlier searches have 
     if search.has_own_place(books, edit memory, owner, request.size) { continue }
     places = safe_places(books, memory, request.size)
       .filter(place => is_affordable(books, memory, request.budget(), place))
-    expect find_in_scope(books, edit memory, request, :near_holdings)
+    var shapes = Shapes { size: request.size }
+    expect find_in_scope(books, edit memory, request, :near_holdings, edit shapes)
       == places.first_where(place => is_near_a_holding(books, memory, place))?.start
-    expect find_in_scope(books, edit memory, request, :anywhere) == places.first()?.start
+    expect find_in_scope(books, edit memory, request, :anywhere, edit shapes)
+      == places.first()?.start
   }
 }
 
