@@ -23,6 +23,24 @@ test "blocks that touch keep their own ends" {
   expect memory == empty
 }
 
+test "a block's end is found on either side of any mark, as blocks are split and joined" {
+  var layout = Layout.new()
+  cells = Cells.new(edit layout, Device.striped(4, each(32, 33), 2048, 256))
+  var memory = List.filled(layout.size, u8(0))
+  edges = [0, 1023, 1024, 1025, 1088, 1089, 2048, 3500, cells.count - 1, cells.count]
+  (start, cell, end) = (edges[each(0..8)], edges[each(1..9)], edges[each(2..10)])
+  if not (start < cell < end) { return }
+
+  whole = Span { start, end }
+  cells.add_block(edit memory, whole)
+  expect cells.block_at(memory, start) == whole and cells.block_at(memory, cell) is none
+  cells.split_block(edit memory, whole, cell)
+  expect cells.block_at(memory, start) == Span { start, end: cell }
+  expect cells.block_at(memory, cell) == Span { start: cell, end }
+  cells.join_blocks(edit memory, whole, cell)
+  expect cells.block_at(memory, start) == whole and cells.block_at(memory, cell) is none
+}
+
 test "a span is under different banks in each band" {
   (cells, _) = small_cells()
   span = Span { start: 123, end: 257 }
