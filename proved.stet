@@ -34,3 +34,34 @@ pub fn fill_and_sort(edit heap: Allocator, tenant: Int, size: Int) {
   bytes.sort()
   heap.free(tenant, offset)
 }
+
+// Nor does it matter where the caller keeps its allocators.
+pub data Host { listed: List<Allocator>, named: Map<Text, Allocator>, spare: Allocator? }
+
+pub fn write_in_a_list(edit heaps: List<Allocator>, which: Int, text: Str) {
+  offset = heaps[which].allocate(0, text.size)
+  edit bytes = heaps[which].block(0, offset) else return
+  for at, byte in text.bytes { bytes[at] = byte }
+}
+
+pub fn write_in_each(edit host: Host, text: Str) {
+  for edit heap in host.listed {
+    offset = heap.allocate(0, text.size)
+    edit bytes = heap.block(0, offset) else continue
+    for at, byte in text.bytes { bytes[at] = byte }
+  }
+}
+
+pub fn write_in_a_map(edit host: Host, name: Str, text: Str) {
+  edit heap = host.named.get(name) else return
+  offset = heap.allocate(0, text.size)
+  edit bytes = heap.block(0, offset) else return
+  for at, byte in text.bytes { bytes[at] = byte }
+}
+
+pub fn resize_and_write_in_an_optional(edit host: Host, block: Int, text: Str) {
+  edit heap = host.spare else return
+  offset = heap.resize(0, block, text.size)
+  edit bytes = heap.block(0, offset) else return
+  for at, byte in text.bytes { bytes[at] = byte }
+}
