@@ -1,7 +1,7 @@
 # guardrows
 An allocator that keeps different tenants' data apart by empty memory rows. In the device that it manages, heavy use of one row can disturb the rows beside it, and consecutive addresses are scattered among banks. You give it that mapping and a distance. It hands out ordinary offsets, and leaves that many empty *guard rows* between any two tenants in a bank. Its own bookkeeping is in the device too, and is guarded like another tenant. The host can read each tenant's account, limit how much it ties up, and evict it.
 
-Add it with `stet add DIR local/guardrows`, where DIR is this folder. A program that writes to a block has to keep the allocator's claims too. That needs no steps of yours, but your first `stet prove` takes a minute or two.
+Add it with `stet add DIR local/guardrows`, where DIR is this folder. A program that writes to a block has to keep the allocator's claims too. Your first `stet prove` then takes a minute or two. It needs no steps of yours, except as [Writing in a loop](#writing-in-a-loop) says.
 
 ```stet
 import local/guardrows { Allocator, Device }
@@ -80,6 +80,21 @@ A row is given up with its last block, and so is any guard that only it needed. 
 
 If that new block would be refused, so is the resize, and for the same reason. The exception is a block that only its limit keeps from growing where it is, which gets `:over_limit` even if there's no room elsewhere.
 
+## Writing in a loop
+A loop that writes to a block is proved as it stands if the allocator is in a variable, a record, a Box, an array, a List or a Map. It isn't if the allocator is in an optional, a variant or a Deque, since the prover loses track of which bytes the loop writes. `stet prove` then says that one of this package's claims isn't proved, and asks for an `invariant`. A long function with many allocators might take it past its limit too. In each case, move the loop to a function that's given just the bytes:
+
+```stet
+fn write(edit bytes: [u8], text: Str) {
+  for i, byte in text.bytes { bytes[i] = byte }
+}
+
+pub fn put_in_spare(edit spare: Allocator?, text: Str) {
+  edit heap = spare else return
+  at = heap.allocate(0, text.size)
+  if edit heap.block(0, at) is some(bytes) { write(edit bytes, text) }
+}
+```
+
 ## Speed and space
 `stet build bench/main.stet -o tmp/bench && tmp/bench` fills three quarters of a 1 GiB device, with the tenants in random order, and then replaces random blocks. The device has 16 banks and 8 KiB rows, the distance is 2, and the bookkeeping takes 1.3%. Freeing includes wiping.
 
@@ -140,4 +155,4 @@ The claims are on the calls in guardrows.stet, and in rules.stet, which also def
 - Which devices and setups are refused, how large the bookkeeping is, that the accepted masks give every row `row_bytes` bytes, and which masks `Device.striped` picks.
 - Which safe place is chosen when the tenant's rows have no room: that territories grow before new ones start, that neighbors share guards, and how few guards are needed. That's a heuristic, and doesn't always need the fewest.
 
-slow/importer.sh checks that the example above can be proved by a program that imports the package. Run it after changing a claim or a proof.
+slow/importer.sh checks that a program that imports the package can prove the examples above, and can be released with a list of allocators. Run it after changing a claim or a proof.

@@ -35,7 +35,7 @@ pub fn fill_and_sort(edit heap: Allocator, tenant: Int, size: Int) {
   heap.free(tenant, offset)
 }
 
-// Nor does it matter where the caller keeps its allocators.
+// Nor does one that has many allocators.
 pub data Host { listed: List<Allocator>, named: Map<Text, Allocator>, spare: Allocator? }
 
 pub fn write_in_a_list(edit heaps: List<Allocator>, which: Int, text: Str) {
@@ -59,9 +59,14 @@ pub fn write_in_a_map(edit host: Host, name: Str, text: Str) {
   for at, byte in text.bytes { bytes[at] = byte }
 }
 
+// The prover loses track of which bytes a loop writes in an optional, a variant or a Deque. There,
+// the loop goes in a function that's given just the block, as README.md shows.
 pub fn resize_and_write_in_an_optional(edit host: Host, block: Int, text: Str) {
   edit heap = host.spare else return
   offset = heap.resize(0, block, text.size)
-  edit bytes = heap.block(0, offset) else return
+  if edit heap.block(0, offset) is some(bytes) { write(edit bytes, text) }
+}
+
+fn write(edit bytes: [u8], text: Str) {
   for at, byte in text.bytes { bytes[at] = byte }
 }

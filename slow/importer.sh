@@ -1,6 +1,6 @@
 #!/bin/sh
 # A program that writes to a block proves this package's claims again, without the saved proofs in
-# proofs/found/. This checks that README.md's example still can, with a plain `stet prove`, and that
+# proofs/found/. This checks that README.md's examples still can, with a plain `stet prove`, and that
 # a program with a list of allocators can be released. Run it from the project's top after changing
 # a claim or a proof. It takes a few minutes.
 set -e
