@@ -1,0 +1,45 @@
+// Holds README.md's time for gaining a row at a long distance to what it really takes. That goes by
+// the machine, so the gate doesn't run it. Run it from the project's top, after building it with
+// `stet build slow/distance_time.stet -o tmp/distance_time`.
+
+import guardrows { Allocator, Device }
+import io
+
+// The milliseconds that README.md gives for a distance of 1000.
+fn stated_time() -> F64 {
+  readme = io.read_text("README.md")
+  (_, section) = readme.cut_text("**A long distance.**")
+  (before, _) = (section else "").cut_text(" ms at a distance of 1000")
+  before.words().last()?.to_float() else panic("README.md gives no time")
+}
+
+// The average milliseconds for a block that needs one more row.
+fn time_to_gain_a_row(edit heap: Allocator) -> F64 {
+  var total = 0s
+  before = heap.account(0).row_bytes
+  for _ in 0..100 {
+    start = Clock.monotonic()
+    offset = heap.allocate(0, 64)
+    total += Clock.monotonic() - start
+    if heap.account(0).row_bytes != before + heap.device.row_bytes { panic("no row was gained") }
+    heap.free(0, offset)
+  }
+
+  total.float_seconds() * 1000.0 / 100.0
+}
+
+fn check(edit heap: Allocator, stated: F64) {
+  time = time_to_gain_a_row(edit heap)
+  Console.print("at {heap.distance}: {time.to_fixed(2)} ms, against {stated.to_fixed(2)} ms")
+  if not (stated / 3.0 <= time <= stated * 3.0) { panic("README.md's time is wrong") }
+}
+
+fn empty_heap(distance: Int) -> Allocator {
+  Allocator.new(Device.striped(16, 8192, 8192, 256), distance, tenants: 1)
+}
+
+fn main() {
+  var heap = empty_heap(1000)
+  for _ in 0..65_536 { _ = heap.allocate(0, 4096) }
+  check(edit heap, stated_time())
+}
