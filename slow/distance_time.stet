@@ -4,6 +4,7 @@
 
 import guardrows { Allocator, Device }
 import io
+import random
 
 // The milliseconds that README.md gives for a distance of 1000.
 fn stated_time() -> F64 {
@@ -42,4 +43,13 @@ fn main() {
   var heap = empty_heap(1000)
   for _ in 0..65_536 { _ = heap.allocate(0, 4096) }
   check(edit heap, stated_time())
+
+  // README.md says that it goes by the square of the distance, in a territory of that many bands.
+  var rng = random.new(1)
+  for _ in 0..12 {
+    distance = rng.between(64, 1500)
+    var other = empty_heap(distance)
+    _ = other.allocate(0, rng.between(distance, 3 * distance) * other.device.band_bytes())
+    check(edit other, stated_time() * (F64(distance) / 1000.0).powi(2))
+  }
 }
