@@ -41,7 +41,7 @@ fn main() {
 | `allocate(tenant, size)` | Returns a block's offset. Offsets and sizes are multiples of 64, and the size is rounded up. It fails with `:no_room` only if there's no safe place, and with `:over_limit` only if there is one but the tenant's limit allows none. |
 | `free(tenant, offset)` | Wipes and frees a block, or fails with `:not_a_block` if that tenant has none there. |
 | `resize(tenant, offset, size)` | Gives a block a new size, rounded up, and returns its offset afterwards. It keeps its contents up to the smaller size, and added bytes are 0. See [Resizing a block](#resizing-a-block). |
-| `block(tenant, offset)` | Returns a block's bytes, to read or write. `device_memory()` has the whole device, to read. |
+| `block(tenant, offset)` | Returns a block's bytes, to read or write, in constant time. `device_memory()` has the whole device, to read. |
 | `account(tenant)` | Returns a tenant's `blocks`, their `bytes` as rounded up, the `row_bytes` of its rows, its `footprint` and its `limit`, in constant time. |
 | `set_limit(tenant, limit)` | Caps a tenant's footprint at a number of bytes, or removes the cap if that's `none`. A negative one fails with `:bad_limit`. |
 | `evict(tenant)` | Wipes and frees all of a tenant's blocks, and returns how many there were. Its limit stays. |
@@ -96,15 +96,15 @@ pub fn put_in_spare(edit spare: Allocator?, text: Str) {
 ```
 
 ## Speed and space
-`stet build bench/main.stet -o tmp/bench && tmp/bench` fills three quarters of a 1 GiB device, with the tenants in random order, and then replaces random blocks. The device has 16 banks and 8 KiB rows, the distance is 2, and the bookkeeping takes 1.3%. Freeing includes wiping.
+`stet build bench/main.stet -o tmp/bench && tmp/bench` fills three quarters of a 1 GiB device, with the tenants in random order, and then replaces random blocks. The device has 16 banks and 8 KiB rows, the distance is 2, and the bookkeeping takes 1.3%. Freeing includes wiping. A slower machine may take up to three times as long as the times here.
 
 | Tenants | Blocks | Allocate | Free and allocate | Check | Guards when filled, and after replacing |
 |-:|-|-:|-:|-:|-|
-| 1 | 64 to 256 B | 0.3 µs | 1.7 µs | 30 ns | under 0.1% of the device |
-| 64 | 64 to 256 B | 0.3 µs | 1.4 µs | 30 ns | 7%, 7% |
-| 64 | 64 B to 16 KiB | 0.4 µs | 2.5 µs | 260 ns | 9%, 12% |
-| 8 | 64 KiB to 1 MiB | 7 µs | 75 µs | 900 ns | 1%, 9% |
-| 2048 | 64 to 256 B | 0.5 µs | 1.8 µs | 30 ns | 36%, 35%, and the device is full at 61% |
+| 1 | 64 to 256 B | 0.2 µs | 1.4 µs | 15 ns | under 0.1% of the device |
+| 64 | 64 to 256 B | 0.3 µs | 1.3 µs | 20 ns | 7%, 7% |
+| 64 | 64 B to 16 KiB | 0.4 µs | 1.9 µs | 170 ns | 10%, 11% |
+| 8 | 64 KiB to 1 MiB | 4 µs | 34 µs | 900 ns | 1%, 9% |
+| 2048 | 64 to 256 B | 0.4 µs | 2.0 µs | 25 ns | 36%, 35%, and the device is full at 61% |
 
 Guards cost most when there are many tenants with few rows each. On an 8 GiB device, the 64 tenants spend under 2% on them, and the 2048 spend 21%.
 
@@ -113,12 +113,12 @@ Three things make calls slower than the table shows:
 - **Large rows.** A search reads through one row from every bank. With 16 banks and 1 MiB rows, a small block takes about 30 µs.
 - **Many long gaps.** Free gaps of 32 or more rows in every bank are measured again by each search that they're too short for. On an 8 GiB device with a thousand gaps of 2 MiB, a larger block takes about 2 ms.
 
-**At a limit.** On the same device, with 64 tenants at limits of 8 MiB, refusing a block of 64 bytes to 1 MiB takes 30 to 60 µs on average. `stet build test/limit_time.stet -o tmp/limit_time && tmp/limit_time` measures that, for five ways of filling the limits. The time goes by how many bands are near the tenant's rows, and it's longer in these cases:
-- **Lone rows.** A tenant with 190 single rows, all far apart, is refused in 0.4 ms if it's right at its limit. If it has some rows to spare, but too few, that's 0.2 to 5 ms, and 7 ms for the worst size that was found.
-- **A long distance, or a huge block.** A refusal takes about 20 ms at a distance of 1000, and 6 ms for a block of 256 MiB.
-- **A fragmented device.** If the limit would allow the block in open space, but the open space that's left is all the wrong shape, every band is read.
+**At a limit.** A refusal's time doesn't go by the size of the limit. A tenant that uses its limit as a cache of 4 KiB blocks is refused, frees one and allocates again in about 5 µs, at any limit from 8 MiB to 4 GiB. With 64 tenants at limits of 8 MiB, refusing a block of 64 bytes to 1 MiB takes 5 to 15 µs on average. test/cache_time.stet and test/limit_time.stet measure those. The first refusal after a large territory is filled or freed from may read it once, which is about 1 ms for 256 MiB. It's also longer in these cases:
+- **Scattered rows.** The time goes by how many separate places beside the tenant's rows have room for the block. A tenant with 190 single rows, all far apart, is refused in 0.1 ms on average, and 0.7 ms for the worst size that was found. One with 1,100 thin territories, a few rows apart, takes up to 7 ms.
+- **A long distance, or a huge block.** A refusal takes 35 to 130 ms at a distance of 1000, and up to 13 ms for a block of 256 MiB.
+- **A fragmented device.** If the limit would allow the block in open space, but the open space that's left is all the wrong shape, all of that space is read.
 
-A resize that stays takes about as long as allocating or freeing the difference, and finding the block's end. Adding or removing 64 bytes takes 0.1 to 0.3 µs for a small block, 1.3 µs for one of 7 MiB and 0.1 ms for one of 512 MiB. A move is an allocation, a copy and a free.
+Getting at a block takes 10 to 20 ns, whatever its size. A resize that stays takes about as long as allocating or freeing the difference, which is 0.1 µs for 64 bytes, on a block of any size. A move is an allocation, a copy and a free.
 
 An eviction reads only the bands where its tenant has rows, and takes about as long as freeing its blocks in the order of their offsets. For 64-byte blocks that's 0.2 µs each, or 3 µs with 1 MiB rows.
 
@@ -137,11 +137,12 @@ An eviction reads only the bands where its tenant has rows, and takes about as l
 - **A resize keeps what was written.** The tenant has one block of the new size in place of the old one, with the old contents up to the smaller size, and then zeros. The bytes that it gave up are 0 and nobody's, and every other block is as it was. It stays, moves to an allowed place or is refused by the rules in [Resizing a block](#resizing-a-block).
 - **A refusal harms nothing that you have.** A refused `allocate` or `resize` changes no block, row or account, and no byte outside the bookkeeping. That later blocks then go to the very same places is only tested.
 - **An eviction is complete.** It returns the number of the tenant's blocks, and leaves all of their bytes 0 and nobody's. The tenant has no rows, and keeps its limit. Everyone else has the same blocks, with the same contents.
+- **Getting at a block is quick.** `block` takes at most 32 steps for a block of any size, where a step is about one pass of a loop.
 - **No memory is asked of the host's heap** by `allocate`, `free`, `resize`, `account`, `set_limit` or `evict`. The system may still give the device its pages only when they're first written, so wiping or moving a block can raise the memory that the program uses.
 
-The claims are on the calls in guardrows.stet, and in rules.stet, which also defines their words. proved.stet has the one about writes. The lemmas are in core/proofs/.
+The claims are on the calls in guardrows.stet, and in rules.stet, which also defines their words. proved.stet has those about writes, and about `block`'s steps. The lemmas are in core/proofs/.
 
-**Where the proofs stop.** They're about calls that return. It isn't proved that a call never panics, or that it ends, or how long it takes. They also take it that memory changes only when this package or a block's tenant writes it. They don't cover a disturbed bit, whether in a guard row or in the bookkeeping.
+**Where the proofs stop.** They're about calls that return. Apart from `block`'s steps, it isn't proved that a call never panics, or that it ends, or how long it takes. They also take it that memory changes only when this package or a block's tenant writes it. They don't cover a disturbed bit, whether in a guard row or in the bookkeeping.
 
 **Checked on every call.** Indexes and arithmetic are checked as they run. So is that a band has a slot for another holding, and that an open row has room for a stripe. The search is proved to propose only free cells in safe rows, and `allocate` checks both again. Any of these would panic.
 
@@ -150,6 +151,8 @@ The claims are on the calls in guardrows.stet, and in rules.stet, which also def
 - That a refused call changes no later answer. tests/refusals.tests makes random calls with and without refusals, and core/search.tests holds each search to the answer that it gives with no notes.
 - That a repeated `:no_room` costs at most a few times as much as making the local check on every row. test/search_time.stet times that on random devices, distances and layouts, and fails at 50 times.
 - That a refusal at a limit takes under a millisecond on average, with 64 tenants at limits of 8 MiB on the 1 GiB device, and that an eviction's time doesn't go by the size of the device. test/limit_time.stet times both.
+- That a round of a cache takes under 0.1 ms at limits of up to 4 GiB, and a refusal with 190 lone rows under 1 ms. test/cache_time.stet times those, and compares a large limit with a small one on random devices.
+- That a write or a small resize takes at most ten times as long on a block of 256 MiB as on one of 4 KiB. test/block_time.stet times both.
 - That a block goes where it would with no limit, whenever that's allowed. It's proved of the function that chooses, but only tested of `allocate`.
 - That a resized block moves to the very place that a new one would get.
 - Which devices and setups are refused, how large the bookkeeping is, that the accepted masks give every row `row_bytes` bytes, and which masks `Device.striped` picks.
