@@ -66,7 +66,6 @@ pub fn choose_place(
   claim result is not none
     or every start in 0..books.cells.count { not is_allowed(ledger, owner, start, start + size) }
 
-  proof ready_books_have_trees(books, memory)
   rows = prices.spare_rows(books, memory, owner) else return preferred
   request = Request { owner, size, rows }
   place = Span { start: preferred, end: preferred + size }
@@ -101,7 +100,6 @@ fn find_place(books: Books, edit memory: [u8], request: Request) -> Int? {
     return start
   }
 
-  proof ready_books_have_trees(books, memory)
   (count, distance) = (books.bands.count, books.bands.distance)
   if find_in_bands(books, memory, request, 0, distance) is some(start) { return start }
   if find_in_bands(books, memory, request, count - distance, count) is some(start) { return start }
@@ -135,7 +133,6 @@ fn find_in_scope(
 
   // A safe place grows a territory or is all open. These are where the next of each kind could be.
   var from = 0, growth = 0, open = 0
-  proof ready_books_have_trees(books, memory)
   while next_stretch(books, memory, request, scope, from) is some(starts) {
     invariant books.differ_in_limits(old memory, memory) and is_searchable(books, memory)
     invariant shapes.are_known(usage, request.size)
@@ -154,7 +151,6 @@ fn find_in_scope(
       open = openings.skip_to_open(books, edit memory, request.size, starts.start)
     }
 
-    proof ready_books_have_trees(books, memory)
     roomy = Span { ..starts, start: min(growth, open) }
     prove request.is_unmet(usage, starts.start, roomy.start)
     from = max(roomy.start, roomy.end)

@@ -106,7 +106,6 @@ proof fn far_places_are_too_dear(usage: Usage, request: Request) {
   claim every start in 0..usage.device.cell_count() { not request.is_met(usage, start) } by {
     if request.is_met(usage, start) {
       mapping.moving_keeps_offsets(usage.device, 0, 0)
-      prove not request.is_in_scope(usage, :near_holdings, start)
       prices.far_place_has_full_price(usage, request.owner, start, start + request.size)
     }
   }

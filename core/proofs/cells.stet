@@ -57,8 +57,6 @@ spec fn is_end_marked(before: CellMap, after: CellMap, block: Span) -> Bool {
 pub proof fn blank_cells_are_marked(map: CellMap) {
   require every cell: Int { not map.is_used(cell) and not map.is_start(cell) }
   claim map.is_marked()
-
-  prove every start: Int { map.knows_end(start) }
 }
 
 proof fn marking_keeps_ends(before: CellMap, after: CellMap, block: Span) {
@@ -68,15 +66,12 @@ proof fn marking_keeps_ends(before: CellMap, after: CellMap, block: Span) {
     if before.knows_end(start) { after.knows_end(start) }
   }
 
-  prove after.is_block(block.start, block.end)
-  prove after.knows_end(block.start)
   prove every start: Int {
     if before.knows_end(start) and start != block.start and after.reaches_mark(start) {
       after.knows_end(start)
     }
   } by {
     prove before.reaches_mark(start) and start >= 0 and block.start >= 0
-    prove not before.continues(start) and not before.continues(block.start)
     prove after.marked_end(start / mark_cells) == before.marked_end(start / mark_cells)
     prove before.is_block(start, before.marked_end(start / mark_cells))
   }
@@ -103,9 +98,6 @@ proof fn other_ends_are_kept(before: CellMap, after: CellMap, span: Span) {
     end = before.marked_end(start / mark_cells)
     prove after.marked_end(start / mark_cells) == end and before.knows_end(start)
     prove before.reaches_mark(start)
-    prove before.is_block(start, end)
-    prove start >= span.end or end <= span.start
-    prove after.is_block(start, end)
   }
 }
 
@@ -117,12 +109,9 @@ proof fn added_block_is_marked(before: CellMap, flipped: CellMap, after: CellMap
   claim after.is_marked()
 
   prove before.has_whole_blocks() and not before.is_used(block.end - 1)
-  prove flipped.is_block(block.start, block.end)
 
   other_ends_are_kept(before, flipped, block)
   marking_keeps_ends(flipped, after, block)
-  prove after.has_whole_blocks()
-  prove every start: Int { after.knows_end(start) }
 }
 
 proof fn removal_keeps_marks(before: CellMap, after: CellMap, block: Span) {
@@ -131,11 +120,7 @@ proof fn removal_keeps_marks(before: CellMap, after: CellMap, block: Span) {
 
   claim after.is_marked()
 
-  prove before.has_whole_blocks()
-
   other_ends_are_kept(before, after, block)
-  prove after.has_whole_blocks()
-  prove every start: Int { after.knows_end(start) }
 }
 
 proof fn split_blocks_are_marked(
@@ -160,8 +145,6 @@ proof fn split_blocks_are_marked(
   other_ends_are_kept(before, flipped, block)
   marking_keeps_ends(flipped, between, first)
   marking_keeps_ends(between, after, second)
-  prove after.has_whole_blocks()
-  prove every start: Int { after.knows_end(start) }
 }
 
 proof fn joined_block_is_marked(
@@ -181,6 +164,4 @@ proof fn joined_block_is_marked(
 
   other_ends_are_kept(before, flipped, block)
   marking_keeps_ends(flipped, after, block)
-  prove after.has_whole_blocks()
-  prove every start: Int { after.knows_end(start) }
 }

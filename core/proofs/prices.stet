@@ -316,11 +316,6 @@ proof fn bank_price_falls_by_free_rows(
   claim price_in(usage, none, start, end, bank)
     <= price_in(usage, owner, start, end, bank) + free_rows(usage, owner, span, bank)
 
-  prove low <= from <= to <= high
-  prove every row in low..high {
-    not reaches(usage, start, end, bank, row) or from <= row < to
-  }
-
   counting.counts_add(
     low,
     high,
@@ -336,16 +331,6 @@ proof fn bank_price_falls_by_free_rows(
     row => reaches(usage, start, end, bank, row) and not is_charged(usage, owner, bank, row),
     row => not is_charged(usage, owner, bank, row),
   )
-  counting.counts_add(
-    from,
-    to,
-    _ => true,
-    row => is_charged(usage, owner, bank, row),
-    from,
-    to,
-    row => not is_charged(usage, owner, bank, row),
-  )
-  counting.all_are_counted(from, to, _ => true)
   charged_rows_are_counted(usage, owner, bank, from, to)
 }
 
@@ -363,18 +348,6 @@ proof fn price_falls_by_free_rows(usage: Usage, owner: Owner, span: Span, start:
   } by {
     bank_price_falls_by_free_rows(usage, owner, span, start, end, bank)
   }
-
-  sum_le(
-    banks,
-    bank => price_in(usage, none, start, end, bank),
-    bank => price_in(usage, owner, start, end, bank) + free_rows(usage, owner, span, bank),
-  )
-  counting.sums_add(
-    usage.device.banks,
-    bank => price_in(usage, owner, start, end, bank) + free_rows(usage, owner, span, bank),
-    bank => price_in(usage, owner, start, end, bank),
-    bank => free_rows(usage, owner, span, bank),
-  )
 }
 
 // Some cells have been moved up by whole bands, which has renamed their banks.
