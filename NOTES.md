@@ -9,7 +9,7 @@
 3. If my block fits in rows that I already have, it goes there, whatever my limit is. That goes for a block that grows, too.
 4. A guard row holds nothing: no block, no bookkeeping, and nothing left of a freed block.
 5. The count of guard bytes is exact, and guards that nobody needs any more are given back at once.
-6. I'm refused for lack of room only if there's no safe place for my block.
+6. However quick the refusal, I'm refused for lack of room only if there's no safe place for my block.
 7. The local check says that a placement is safe exactly when it is.
 8. No call ever raises my footprint to more than my limit, and I'm refused for my limit only if no place is allowed.
 9. My account is exact, and nothing that another tenant does changes it.
@@ -17,6 +17,7 @@
 11. After a resize I have one block of the new size in place of the old one, and it keeps what I wrote, up to the smaller of the two sizes.
 12. No resize changes any other block.
 13. A refused call changes nothing, not even the answer to a later call.
+14. Getting at my block's bytes is quick, whatever its size.
 
 ## Other rules
 - A row that's exactly `distance` away is within the distance, so two tenants always have at least `distance` empty rows between them.
