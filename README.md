@@ -114,8 +114,8 @@ Three things make calls slower than the table shows:
 - **Many long gaps.** Free gaps of 32 or more rows in every bank are measured again by each search that they're too short for. On an 8 GiB device with a thousand gaps of 2 MiB, a larger block takes about 2 ms.
 
 **At a limit.** A refusal's time doesn't go by the size of the limit. A tenant that uses its limit as a cache of 4 KiB blocks is refused, frees one and allocates again in about 5 µs, at any limit from 8 MiB to 4 GiB. With 64 tenants at limits of 8 MiB, refusing a block of 64 bytes to 1 MiB takes 5 to 15 µs on average. test/cache_time.stet and test/limit_time.stet measure those. The first refusal after a large territory is filled or freed from may read it once, which is about 1 ms for 256 MiB. It's also longer in these cases:
-- **Scattered rows.** The time goes by how many separate places beside the tenant's rows have room for the block. A tenant with 190 single rows, all far apart, is refused in 0.1 ms on average, and 0.7 ms for the worst size that was found. One with 1,100 thin territories, a few rows apart, takes up to 7 ms.
-- **A long distance, or a huge block.** A refusal takes 35 to 130 ms at a distance of 1000, and up to 13 ms for a block of 256 MiB.
+- **Scattered rows.** The time goes by how many separate places beside the tenant's rows have room for the block. A tenant with 190 single rows, all far apart, is refused in 0.1 ms on average, and 0.7 ms for the worst size that was found. One with 1,100 thin territories, a few rows apart, takes up to 8 ms.
+- **A long distance, or a huge block.** A refusal takes 35 to 140 ms at a distance of 1000. It also goes by the size of the block, and takes up to 10 ms for one of 256 MiB.
 - **A fragmented device.** If the limit would allow the block in open space, but the open space that's left is all the wrong shape, all of that space is read.
 
 Getting at a block takes 10 to 20 ns, whatever its size. A resize that stays takes about as long as allocating or freeing the difference, which is 0.1 µs for 64 bytes, on a block of any size. A move is an allocation, a copy and a free.

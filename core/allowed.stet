@@ -183,7 +183,8 @@ fn are_too_dear(
 }
 
 // Returns the next few starts in a scope, from a cell on. A stretch takes in all the holdings that
-// are close together, since looking for room costs as much as reading the bands around one.
+// are close together, since looking for room costs as much as reading the bands that a place and
+// its guards would cover.
 fn next_stretch(books: Books, memory: [u8], request: Request, scope: Scope, from: Int) -> Span? {
   spec usage = books.ledger(memory).usage
 
@@ -198,7 +199,8 @@ fn next_stretch(books: Books, memory: [u8], request: Request, scope: Scope, from
 
   if from > books.cells.count - request.size { return none }
   reach = 2 * books.bands.distance
-  var first = books.cells.band_of(from), last = first + 2 * reach
+  width = 2 * reach + books.cells.band_of(request.size - 1)
+  var first = books.cells.band_of(from), last = first + width
   if scope is :near_holdings {
     prove books.ledger(memory).holdings.is_valid()
     lowest = books.holdings.next_band(memory, request.owner, max(first - reach, 0))
@@ -211,7 +213,7 @@ fn next_stretch(books: Books, memory: [u8], request: Request, scope: Scope, from
     first = try lowest
     last = first
     while books.holdings.next_band(memory, request.owner, last + 1) is some(band)
-        and band <= first + 2 * reach {
+        and band <= first + width {
       invariant 0 <= last < books.bands.count
 
       last = band

@@ -150,7 +150,32 @@ fn check_any_caches(seed: Int) {
   }
 }
 
+fn large_refusal_time(size: Int) -> Duration {
+  var heap = limited_heap(65_536, 4098 * mib), best = 1h
+  _ = heap.allocate(0, 4096 * mib)
+  for _ in 0..5 {
+    start = Clock.monotonic()
+    _ = heap.allocate(0, size) catch :over_limit {
+      best = min(best, Clock.monotonic() - start)
+      continue
+    }
+
+    panic("a footprint passed its limit")
+  }
+
+  best
+}
+
+// A large block may start far from the room that it ends in, so many more starts are in doubt. Its
+// refusal still only goes by its size.
+fn check_large_refusals() {
+  (small, large) = (large_refusal_time(8 * mib), large_refusal_time(2048 * mib))
+  Console.print("refusing 8 MiB takes {small}, and 2 GiB takes {large}")
+  if large > small * 256 * 8 { panic("a refusal's time grows faster than its size") }
+}
+
 fn main() {
+  check_large_refusals()
   for seed in 0..30 { check_any_caches(seed) }
   ask_with_lone_rows()
   replace_at_random()
