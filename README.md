@@ -137,12 +137,11 @@ An eviction reads only the bands where its tenant has rows, and takes about as l
 - **A resize keeps what was written.** The tenant has one block of the new size in place of the old one, with the old contents up to the smaller size, and then zeros. The bytes that it gave up are 0 and nobody's, and every other block is as it was. It stays, moves to an allowed place or is refused by the rules in [Resizing a block](#resizing-a-block).
 - **A refusal harms nothing that you have.** A refused `allocate` or `resize` changes no block, row or account, and no byte outside the bookkeeping. That later blocks then go to the very same places is only tested.
 - **An eviction is complete.** It returns the number of the tenant's blocks, and leaves all of their bytes 0 and nobody's. The tenant has no rows, and keeps its limit. Everyone else has the same blocks, with the same contents.
-- **Getting at a block is quick.** `block` takes at most 32 steps for a block of any size, where a step is about one pass of a loop.
 - **No memory is asked of the host's heap** by `allocate`, `free`, `resize`, `account`, `set_limit` or `evict`. The system may still give the device its pages only when they're first written, so wiping or moving a block can raise the memory that the program uses.
 
-The claims are on the calls in guardrows.stet, and in rules.stet, which also defines their words. proved.stet has those about writes, and about `block`'s steps. The lemmas are in core/proofs/.
+The claims are on the calls in guardrows.stet, and in rules.stet, which also defines their words. proved.stet has those about writes. The lemmas are in core/proofs/.
 
-**Where the proofs stop.** They're about calls that return. Apart from `block`'s steps, it isn't proved that a call never panics, or that it ends, or how long it takes. They also take it that memory changes only when this package or a block's tenant writes it. They don't cover a disturbed bit, whether in a guard row or in the bookkeeping.
+**Where the proofs stop.** They're about calls that return. It isn't proved that a call never panics, or that it ends, or how long it takes. They also take it that memory changes only when this package or a block's tenant writes it. They don't cover a disturbed bit, whether in a guard row or in the bookkeeping.
 
 **Checked on every call.** Indexes and arithmetic are checked as they run. So is that a band has a slot for another holding, and that an open row has room for a stripe. The search is proved to propose only free cells in safe rows, and `allocate` checks both again. Any of these would panic.
 
@@ -152,7 +151,7 @@ The claims are on the calls in guardrows.stet, and in rules.stet, which also def
 - That a repeated `:no_room` costs at most a few times as much as making the local check on every row. test/search_time.stet times that on random devices, distances and layouts, and fails at 50 times.
 - That a refusal at a limit takes under a millisecond on average, with 64 tenants at limits of 8 MiB on the 1 GiB device, and that an eviction's time doesn't go by the size of the device. test/limit_time.stet times both.
 - That a round of a cache takes under 0.1 ms at limits of up to 4 GiB, and a refusal with 190 lone rows under 1 ms. test/cache_time.stet times those, and compares a large limit with a small one on random devices.
-- That a write or a small resize takes at most ten times as long on a block of 256 MiB as on one of 4 KiB. test/block_time.stet times both.
+- That a write or a small resize takes at most ten times as long on a block of 256 MiB as on one of 4 KiB. test/block_time.stet times both, and random sizes and places too.
 - That a block goes where it would with no limit, whenever that's allowed. It's proved of the function that chooses, but only tested of `allocate`.
 - That a resized block moves to the very place that a new one would get.
 - Which devices and setups are refused, how large the bookkeeping is, that the accepted masks give every row `row_bytes` bytes, and which masks `Device.striped` picks.

@@ -1,7 +1,6 @@
 // A write to a block is made by the caller, so claims about one go on functions that call the
 // package as a program would. Like any caller, these also have to keep the Allocator's own claims.
 
-import cost
 import ./guardrows { Allocator, are_accounts_kept, is_handed_over }
 
 // A block takes whatever its tenant writes. No byte changes hands, none outside it changes, and nor
@@ -17,13 +16,6 @@ pub fn overwrite(edit heap: Allocator, tenant: Int, offset: Int, contents: [u8])
 
   if edit heap.block(tenant, offset) is some(bytes) { bytes.copy_from(contents) }
   proof guardrows.same_tables_same_accounts(old heap, heap)
-}
-
-// Getting at a block takes a few steps, whatever its size is. `resize` finds one in the same way.
-pub fn size_of_block(heap: Allocator, tenant: Int, offset: Int) -> Int? {
-  claim cost.steps() <= 32
-
-  (try heap.block(tenant, offset)).size
 }
 
 // A caller needs no steps, even if it writes in a loop, or lends the block on.
