@@ -1,15 +1,7 @@
 // Worked examples of accounts, limits and eviction.
 
 import guardrows { Allocator, Device }
-
-fn one_bank() -> Allocator {
-  Allocator.new(Device.new(64, 4096, []), distance: 2, tenants: 3)
-}
-
-fn totals(heap: Allocator, tenant: Int) -> [Int; 4] {
-  account = heap.account(tenant)
-  [account.blocks, account.bytes, account.row_bytes, account.footprint]
-}
+import ./helpers { one_bank, totals }
 
 test "a shared guard counts in full for both tenants" {
   var heap = one_bank()

@@ -1,32 +1,12 @@
 // Worked examples of resizing a block.
 
 import guardrows { Allocator, Device }
+import ./helpers { add_filled, one_bank, pattern, totals, zeros }
 
 const row = 4096
 
 // Where the first block goes, unless a limit is set.
 const first = 20_480
-
-fn one_bank() -> Allocator {
-  Allocator.new(Device.new(64, row, []), distance: 2, tenants: 3)
-}
-
-// No byte is 0, and a copy that's out by some cells doesn't match.
-fn pattern(size: Int) -> List<u8> { List.filled_by(size, at => u8(1 + at % 251)) }
-
-fn zeros(size: Int) -> List<u8> { List.filled(size, u8(0)) }
-
-fn add_filled(edit heap: Allocator, tenant: Int, size: Int) -> Int {
-  offset = heap.allocate(tenant, size)
-  edit bytes = heap.block(tenant, offset) else panic("the new block is missing")
-  bytes.copy_from(pattern(bytes.size))
-  offset
-}
-
-fn totals(heap: Allocator, tenant: Int) -> [Int; 4] {
-  account = heap.account(tenant)
-  [account.blocks, account.bytes, account.row_bytes, account.footprint]
-}
 
 test "a size that rounds up to the same one changes nothing" {
   var heap = one_bank()
@@ -108,7 +88,7 @@ test "a block moves rather than grow into another tenant's guard" {
 }
 
 test "a block doesn't grow into the free part of another tenant's row" {
-  var heap = Allocator.new(Device.new(64, row, []), distance: 0, tenants: 3)
+  var heap = one_bank(distance: 0)
   offset = add_filled(edit heap, 0, row)
   expect heap.allocate(1, 64) == offset + row and heap.allocate(1, 64) == offset + row + 64
   heap.free(1, offset + row)
