@@ -76,6 +76,13 @@ test "an impossible setup is refused" {
   expect Allocator.new(device, 1, max_tenants) fails :device_too_small
 }
 
+test "the bookkeeping doesn't fit in rows of 64 bytes, and takes over half of rows of 128" {
+  narrowest = Device.striped(64, 1024, 64, 64)
+  expect Allocator.new(narrowest, distance: 2, tenants: 1) fails :device_too_small
+  heap = Allocator.new(Device.striped(64, 1024, 128, 64), distance: 2, tenants: 1)
+  expect heap.bookkeeping_bytes == 4_564_416 and heap.device.size() == 8_388_608
+}
+
 // One bank's rows, with # for the bookkeeping, a digit for a tenant and - for a guard.
 fn Allocator.picture(self, bank: Int) -> Text {
   rows = List.filled_by(@device.rows, row => match @row_use(bank, row) {

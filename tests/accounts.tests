@@ -125,6 +125,20 @@ test "an eviction wipes and frees one tenant's blocks, and nobody else's" {
   expect heap.allocate(0, 100) == offsets[0]
 }
 
+test "a resized block is evicted as one block" {
+  var heap = one_bank()
+  offset = heap.allocate(0, 64)
+  expect offset == 20_480 and heap.resize(0, offset, 200_000) == offset
+  (try heap.block(0, offset)).fill(7)
+  expect heap.resize(0, offset, 70_000) == offset and heap.block(0, offset)?.size == 70_016
+  expect heap.allocate(0, 64) == 90_496
+  expect totals(heap, 0) == [2, 70_080, 73_728, 90_112]
+
+  expect heap.evict(0) == 2
+  expect heap.device_memory()[heap.bookkeeping_bytes..].all(byte => byte == 0)
+  expect heap.guard_bytes() == 8192
+}
+
 test "an eviction reaches the last cell of the device" {
   var heap = one_bank()
   var count = 0

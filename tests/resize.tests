@@ -167,6 +167,26 @@ test "a block that has to move is refused as a new one would be" {
   expect totals(heap, 0) == [2, 256, 4096, 20_480]
 }
 
+test "a block never slides into a place that overlaps its old one" {
+  var heap = one_bank()
+  expect heap.allocate(0, 102_400) == first and add_filled(edit heap, 0, 139_264) == 122_880
+  heap.free(0, first)
+  expect heap.resize(0, 122_880, 139_265) fails :no_room
+  expect (try heap.block(0, 122_880)) == pattern(139_264)
+  expect totals(heap, 0) == [1, 139_264, 139_264, 147_456]
+}
+
+test "a move counts both places against the limit" {
+  var heap = one_bank()
+  expect add_filled(edit heap, 0, row) == first and heap.allocate(1, 64) == 32_768
+  heap.set_limit(0, 36_863)
+  expect heap.resize(0, first, 2 * row) fails :over_limit
+  heap.set_limit(0, 36_864)
+  expect heap.resize(0, first, 2 * row) == 253_952
+  expect (try heap.block(0, 253_952)) == pattern(row) + zeros(row)
+  expect heap.account(0).footprint == 16_384 and heap.guard_bytes() == 32_768
+}
+
 test "the tenant is looked at first, then the offset, and then the size" {
   var heap = one_bank()
   _ = add_filled(edit heap, 0, 128)
