@@ -1,17 +1,7 @@
-// There are 64 cells in a band, and 16 in a stripe, which is a whole row.
-fn small_books() -> (Books, List<u8>) {
-  var layout = Layout.new()
-  books = Books.new(edit layout, Device.striped(4, 16, 1024, 1024), 2, 4)
-  (books, List.filled(layout.size, u8(0)))
-}
-
-fn cell_in(bank: Int, row: Int) -> Span {
-  start = row * 64 + (bank ^ (row % 4)) * 16
-  Span { start, end: start + 1 }
-}
+import ./helpers { cell_in, empty_books, four_banks }
 
 test "a block keeps others away only in its own bank" {
-  (books, empty) = small_books()
+  (books, empty) = empty_books(four_banks(16), distance: 2, owners: 4)
   var memory = copy empty
   books.add_block(edit memory, 1, cell_in(3, 8))
   expect books.owner_of(memory, 3, 8) == 1 and books.bands.guard_rows(memory) == 4
@@ -23,7 +13,7 @@ test "a block keeps others away only in its own bank" {
 }
 
 test "a row is released with its last block" {
-  (books, empty) = small_books()
+  (books, empty) = empty_books(four_banks(16), distance: 2, owners: 4)
   var memory = copy empty
   wide = Span { start: 250, end: 328 }
   narrow = Span { start: 328, end: 329 }

@@ -1,13 +1,12 @@
 import random { Rng }
 import ./device { Device }
-import ./layout { Layout }
+import ./helpers { empty_books, typical_masks }
 
 // Owner 1 has a few cells, anywhere.
 fn scattered_books(edit rng: Rng) -> (Books, List<u8>) {
-  var layout = Layout.new()
   device = Device.striped(1 << rng.below(4), 16, 4096, 64 << rng.below(7))
-  books = Books.new(edit layout, device, rng.below(4), 2)
-  var memory = List.filled(layout.size, u8(0))
+  (books, empty) = empty_books(device, distance: rng.below(4), owners: 2)
+  var memory = copy empty
   for _ in 0..rng.below(8) {
     start = rng.below(books.cells.count)
     if books.cells.is_blocked(memory, start) { continue }
@@ -50,15 +49,13 @@ test "first_affordable agrees with trying every start" {
   expect if expected is some(start) { found == start } else { found >= starts.end }
 }
 
-// Each mask has a lowest bit of its own, so any higher bits leave the banks even.
 test "the shapes that are tried have the lowest full price of any place" {
   var rng = random.new(each(0..150))
   bank_bits = rng.between(1, 4)
-  stripe = 64 << rng.below(7 - bank_bits)
-  masks = List.filled_by(bank_bits, bit => u64(stripe * (rng.below(1 << 12) | 1)) << bit)
-  var layout = Layout.new()
-  device = Device.new(rng.between(1, 20), 4096 >> bank_bits, masks)
-  books = Books.new(edit layout, device, rng.below(4), 1)
+  row_bytes = 4096 >> bank_bits
+  masks = typical_masks(edit rng, bank_bits, row_bytes)
+  device = Device.new(rng.between(1, 20), row_bytes, masks)
+  (books, memory) = empty_books(device, distance: rng.below(4), owners: 1)
   size = min(1 + rng.below(256 >> rng.below(6)), books.cells.count)
 
   var lowest = Int.max_value()
@@ -68,7 +65,6 @@ test "the shapes that are tried have the lowest full price of any place" {
     lowest = min(lowest, rows.size + 2 * books.bands.distance * banks.size)
   }
 
-  memory = List.filled(layout.size, u8(0))
   expect is_any_shape_affordable(books, memory, lowest, size)
   expect not is_any_shape_affordable(books, memory, lowest - 1, size)
 }

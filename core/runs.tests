@@ -1,18 +1,18 @@
 import random
 import ./cells { Span }
 import ./device { Device, cell_bytes }
-import ./layout { Layout }
+import ./helpers { empty_books }
 
 type Busyness = Int where 0 <= it <= 60
 type RunSize = Int where 1 <= it <= 400
 
 // There are 6 bands of 128 cells.
 test "scans agree with trying each cell" (seed: u32, blocks: Busyness, size: RunSize) {
-  var rng = random.new(seed), layout = Layout.new()
+  var rng = random.new(seed)
   device = Device.striped(4, 6, 2048, 64 << rng.below(6))
-  books = Books.new(edit layout, device, 1, 2)
+  (books, empty) = empty_books(device, distance: 1, owners: 2)
   usable = List.filled_by(6, _ => if rng.chance(0.7) { u64(15) } else { u64(rng.below(16)) })
-  var memory = List.filled(layout.size, u8(0))
+  var memory = copy empty
   var is_free = List.filled_by(768, cell => {
     place = device.locate(cell * cell_bytes)
     ((usable[place.row] >> place.bank) & 1) == 1

@@ -3,7 +3,7 @@
 // the same one on a copy in which every limit has been forgotten.
 
 import random
-import ./layout { Layout }
+import ./helpers { cell_in, empty_books, four_banks, whole_row }
 
 fn without_limits(books: Books, take memory: List<u8>) -> List<u8> {
   var fresh = memory
@@ -48,27 +48,13 @@ fn expect_largest_is_found(books: Books, edit memory: List<u8>, owner: Owner, re
     == nearest_place(books, edit fresh, owner, largest)
 }
 
-fn empty_books(device: Device, distance: Size) -> (Books, List<u8>) {
-  var layout = Layout.new()
-  books = Books.new(edit layout, device, distance, 4)
-  var memory = List.filled(layout.size, u8(0))
-  openings.prepare(books, edit memory)
-  (books, memory)
-}
-
-// The row of a bank, in a device that has 16 cells in a row and in a stripe, and 4 banks.
-fn whole_row(bank: Int, row: Int) -> Span {
-  start = row * 64 + (bank ^ (row % 4)) * 16
-  Span { start, end: start + 16 }
-}
-
 // A tenant at one end of the device has a run that ends at a leaver's guard, and may start behind a
 // bystander's. The gaps are the shortest ones, and those around the longest that's remembered.
 test "a release is noticed by a holding at any distance from it" {
   distance = each(0..4)
   is_upward = each(true, false)
   leaver_bank = each(0..4)
-  (books, empty) = empty_books(Device.striped(4, 48, 1024, 1024), distance)
+  (books, empty) = empty_books(four_banks(48), distance, owners: 4)
   rows = List.filled_by(48, row => if is_upward { row } else { 47 - row })
   for gap in 1..44 {
     if 2 * distance + 3 < gap < 31 { continue }
@@ -91,7 +77,7 @@ test "a release is noticed by a holding at any distance from it" {
 
 // The tenant's first row is at the end of the device, and its bank is blocked just past the guard.
 test "a holding that gains a row is searched again, in that row and along its bank" {
-  (books, empty) = empty_books(Device.striped(4, 48, 1024, 1024), 1)
+  (books, empty) = empty_books(four_banks(48), distance: 1, owners: 4)
   var memory = copy empty
   books.add_block(edit memory, 1, whole_row(0, 0))
   books.add_block(edit memory, 2, whole_row(0, 2))
@@ -99,8 +85,8 @@ test "a holding that gains a row is searched again, in that row and along its ba
     expect find_near(books, edit memory, 1, 1, reach) is none
   }
 
-  gained = whole_row(2, 0)
-  books.add_block(edit memory, 1, Span { start: gained.start, end: gained.start + 1 })
+  gained = cell_in(2, 0)
+  books.add_block(edit memory, 1, gained)
   expect find_place(books, edit memory, 1, 15) == gained.start + 1
   expect find_near(books, edit memory, 1, 16, :same_banks) == whole_row(2, 1).start
 }
@@ -108,7 +94,7 @@ test "a holding that gains a row is searched again, in that row and along its ba
 // A row that its owner could take was safe already, so the two widest searches can't really find
 // more. Their limits are set too low here, to show that they're forgotten all the same.
 test "every kind of search tries a holding again when its rows change" {
-  (books, empty) = empty_books(Device.striped(4, 48, 1024, 1024), 1)
+  (books, empty) = empty_books(four_banks(48), distance: 1, owners: 4)
   var memory = copy empty
   books.add_block(edit memory, 1, whole_row(0, 0))
   reach = each(Reach.all)
@@ -122,7 +108,8 @@ test "every kind of search tries a holding again when its rows change" {
 test "remembered limits never change which place is found" {
   var rng = random.new(each(0..48))
   bands = each(24, 160)
-  (books, empty) = empty_books(Device.striped(4, bands, 1024, 64 << rng.below(5)), rng.below(4))
+  device = Device.striped(4, bands, 1024, 64 << rng.below(5))
+  (books, empty) = empty_books(device, distance: rng.below(4), owners: 4)
   var memory = copy empty, blocks = List<(Owner, Span)>()
   for _ in 0..200 {
     if not blocks.is_empty() and rng.chance(0.45) {
@@ -151,7 +138,8 @@ test "remembered limits never change which place is found" {
 // A limit that's too high hides nothing, so no claim is about it. But it makes searches slow.
 test "what's carried from one holding to the next changes no place and no limit" {
   var rng = random.new(each(0..40))
-  (books, empty) = empty_books(Device.striped(4, 160, 1024, 64 << rng.below(5)), rng.below(12))
+  device = Device.striped(4, 160, 1024, 64 << rng.below(5))
+  (books, empty) = empty_books(device, distance: rng.below(12), owners: 4)
   var memory = copy empty
   for _ in 0..1 << rng.between(2, 7) {
     (owner, start) = (u32(rng.between(1, 2)), rng.below(books.cells.count))

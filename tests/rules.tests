@@ -2,6 +2,7 @@
 
 import guardrows { Account, Allocator, Device, Refusal, RowUse }
 import random { Rng }
+import ../core/helpers { typical_masks }
 import ./plain { Block, Plain, bookkeeper, cell }
 
 data Trial { heap: Allocator, plain: Plain, rng: Rng }
@@ -10,10 +11,7 @@ data Trial { heap: Allocator, plain: Plain, rng: Rng }
 fn Trial.typical(seed: Int, bank_bits: Int, rows: Int, band_bytes: Int, tenants: Int) -> Trial {
   var rng = random.new(seed)
   row_bytes = band_bytes >> bank_bits
-  stripe = cell << rng.below((row_bytes / cell).bit_width())
-
-  // Each mask has a lowest bit of its own, so any higher bits leave the banks even.
-  masks = List.filled_by(bank_bits, bit => u64(stripe * (rng.below(1 << 12) | 1)) << bit)
+  masks = typical_masks(edit rng, bank_bits, row_bytes)
   distance = rng.below(4)
   Trial.new(rng, rows, row_bytes, masks, distance, tenants)
 }
