@@ -2,9 +2,10 @@
 // the machine, so the gate doesn't run it. Run it from the project's top, after building it with
 // `stet build slow/distance_time.stet -o tmp/distance_time`.
 
-import guardrows { Allocator, Device }
+import guardrows { Allocator }
 import io
 import random
+import ../test/timing { readme_device }
 
 // The milliseconds that README.md gives for a distance of 1000.
 fn stated_time() -> F64 {
@@ -35,9 +36,7 @@ fn check(edit heap: Allocator, stated: F64) {
   if not (stated / 3.0 <= time <= stated * 3.0) { panic("README.md's time is wrong") }
 }
 
-fn empty_heap(distance: Int) -> Allocator {
-  Allocator.new(Device.striped(16, 8192, 8192, 256), distance, tenants: 1)
-}
+fn empty_heap(distance: Int) -> Allocator { Allocator.new(readme_device(), distance, tenants: 1) }
 
 fn main() {
   var heap = empty_heap(1000)

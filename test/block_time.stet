@@ -3,28 +3,25 @@
 
 import guardrows { Allocator, Device }
 import random
+import ./timing { best_of, mib, readme_device, time_of }
 
-const mib = 1 << 20
 const small = 4096
 const most_times_small = 10
+const batch = 10_000
 
-fn empty_heap() -> Allocator {
-  Allocator.new(Device.striped(16, 8192, 8192, 256), distance: 2, tenants: 2)
-}
+fn empty_heap() -> Allocator { Allocator.new(readme_device(), distance: 2, tenants: 2) }
 
-// Makes the calls in batches. The best of those leaves out the machine's noise.
+// Makes the calls in batches, and returns the best time for one of those.
 fn batch_time<E>(calls: Int, call: fn(Int) fails E) -> Duration fails E {
-  var best = 1h
-  for first in 0..calls by 10_000 {
-    start = Clock.monotonic()
-    for turn in first..first + 10_000 { call(turn) }
-    best = min(best, Clock.monotonic() - start)
+  var first = 0
+  best_of(calls / batch, hopeless: 100ms, measure: () => {
+    time = time_of(() => {
+      for turn in first..first + batch { call(turn) }
+    })
 
-    // A slow allocator fails in seconds and not in minutes.
-    if best > 100ms { break }
-  }
-
-  best
+    first += batch
+    time
+  })
 }
 
 fn write_time(size: Int) -> Duration {
@@ -46,7 +43,9 @@ fn resize_time(size: Int) -> Duration {
 }
 
 fn compare(name: Str, on_small: Duration, on_large: Duration) {
-  Console.print("10,000 {name} take {on_small} with 4 KiB, and {on_large} with 256 MiB")
+  Console.print(
+    "{batch.with_commas()} {name} take {on_small} with 4 KiB, and {on_large} with 256 MiB"
+  )
   if on_large > on_small * most_times_small { panic("{name} take far longer on a large block") }
 }
 

@@ -3,19 +3,14 @@
 
 import guardrows { Allocator, Device }
 import random { Rng }
+import ./timing { Tally, allocate_or_tally, best_of, mib, readme_device }
 
-const mib = 1 << 20
 const rounds = 100_000
 
-fn limited_heap(rows: Int, limit: Int) -> Allocator {
-  var heap = Allocator.new(Device.striped(16, rows, 8192, 256), distance: 2, tenants: 2)
+fn limited_heap(device_bytes: Int, limit: Int) -> Allocator {
+  var heap = Allocator.new(readme_device(device_bytes), distance: 2, tenants: 2)
   heap.set_limit(0, limit)
   heap
-}
-
-fn check_average(name: Str, total: Duration, count: Int, most: Duration) {
-  Console.print("{name}: {(total / count).micros()} µs")
-  if total / count >= most { panic("{name}: {total / count} on average") }
 }
 
 // Gives up early, so that a slow allocator fails in seconds and not in minutes.
@@ -27,12 +22,12 @@ fn time_rounds<E>(name: Str, round: fn() fails E) fails E {
     done += 1
   }
 
-  check_average(name, Clock.monotonic() - start, done, 100us)
+  Tally { total: Clock.monotonic() - start, calls: done }.check_average(name, 100us)
 }
 
 // Each time that it's refused, the tenant frees its oldest block and asks again.
-fn replace_the_oldest(rows: Int, limit: Int) {
-  var heap = limited_heap(rows, limit), blocks = Deque<Int>()
+fn replace_the_oldest(device_bytes: Int, limit: Int) {
+  var heap = limited_heap(device_bytes, limit), blocks = Deque<Int>()
   loop {
     blocks.push_back(heap.allocate(0, 4096) catch :over_limit { break })
   }
@@ -49,7 +44,7 @@ fn replace_the_oldest(rows: Int, limit: Int) {
 }
 
 fn replace_at_random() {
-  var heap = limited_heap(8192, 512 * mib), rng = random.new(1), blocks = List<Int>()
+  var heap = limited_heap(1024 * mib, 512 * mib), rng = random.new(1), blocks = List<Int>()
   loop {
     blocks.push(heap.allocate(0, rng.between(64, 1024)) catch :over_limit { break })
   }
@@ -65,7 +60,7 @@ fn replace_at_random() {
 }
 
 fn ask_with_lone_rows() {
-  var heap = Allocator.new(Device.striped(16, 8192, 8192, 256), distance: 2, tenants: 64)
+  var heap = Allocator.new(readme_device(), distance: 2, tenants: 64)
   spacers = List.filled_by(190, _ => {
     _ = heap.allocate(0, 256)
     heap.allocate(0, 5 * mib - 256)
@@ -73,21 +68,15 @@ fn ask_with_lone_rows() {
 
   for offset in spacers { heap.free(0, offset) }
   heap.set_limit(0, 8 * mib)
-  var total = 0s, refusals = 0
+  var refusals = Tally {}
   for _ in 0..100 {
     for doublings in 0..=14 {
-      start = Clock.monotonic()
-      offset = heap.allocate(0, 64 << doublings) catch :over_limit {
-        total += Clock.monotonic() - start
-        refusals += 1
-        continue
-      }
-
+      offset = allocate_or_tally(edit heap, 0, 64 << doublings, edit refusals) else continue
       heap.free(0, offset)
     }
   }
 
-  check_average("a refusal with 190 lone rows", total, refusals, 1ms)
+  refusals.check_average("a refusal with 190 lone rows", 1ms)
 }
 
 // Some tenants take turns to ask for blocks, and each frees one of its own when it's refused.
@@ -105,23 +94,18 @@ fn Caches.new(seed: Int, limit: Int) -> Caches {
   Caches { heap, blocks, smallest, largest, rng }
 }
 
-// Returns the time that the next few refusals took. A block is freed from among the `oldest`.
+// Returns the average time of the next few refusals. A block is freed from among the `oldest`.
 fn Caches.time_refusals(edit self, count: Int, oldest: Int) -> Duration {
-  var total = 0s, refusals = 0
-  while refusals < count {
+  var refusals = Tally {}
+  while refusals.calls < count {
     (tenant, size) = (@rng.below(@heap.tenants), @rng.between(@smallest, @largest))
-    start = Clock.monotonic()
-    offset = @heap.allocate(tenant, size) catch :over_limit {
-      total += Clock.monotonic() - start
-      refusals += 1
-      @free_one(tenant, oldest)
-      continue
+    match allocate_or_tally(edit @heap, tenant, size, edit refusals) {
+      some(offset) => @blocks[tenant].push_back(offset)
+      none => @free_one(tenant, oldest)
     }
-
-    @blocks[tenant].push_back(offset)
   }
 
-  total
+  refusals.average()
 }
 
 fn Caches.free_one(edit self, tenant: Int, oldest: Int) {
@@ -132,12 +116,10 @@ fn Caches.free_one(edit self, tenant: Int, oldest: Int) {
   _ = own.pop_front()
 }
 
-// The best of a few times leaves out the machine's noise, and work that only the first calls do.
 fn refusal_time(seed: Int, limit: Int) -> Duration {
-  var caches = Caches.new(seed, limit), best = 1h
+  var caches = Caches.new(seed, limit)
   oldest = if seed % 2 == 0 { 1 } else { Int.max_value() }
-  for _ in 0..5 { best = min(best, caches.time_refusals(100, oldest) / 100) }
-  best
+  best_of(5, () => caches.time_refusals(100, oldest))
 }
 
 // A refusal's time doesn't go by the size of the limit, so 32 times the limit is far from 32 times
@@ -151,19 +133,14 @@ fn check_any_caches(seed: Int) {
 }
 
 fn large_refusal_time(size: Int) -> Duration {
-  var heap = limited_heap(65_536, 4098 * mib), best = 1h
+  var heap = limited_heap(8192 * mib, 4098 * mib)
   _ = heap.allocate(0, 4096 * mib)
-  for _ in 0..5 {
-    start = Clock.monotonic()
-    _ = heap.allocate(0, size) catch :over_limit {
-      best = min(best, Clock.monotonic() - start)
-      continue
-    }
-
-    panic("a footprint passed its limit")
-  }
-
-  best
+  best_of(5, () => {
+    var refusal = Tally {}
+    offset = allocate_or_tally(edit heap, 0, size, edit refusal)
+    if offset is not none { panic("a footprint passed its limit") }
+    refusal.total
+  })
 }
 
 // A large block may start far from the room that it ends in, so many more starts are in doubt. Its
@@ -179,7 +156,7 @@ fn main() {
   for seed in 0..30 { check_any_caches(seed) }
   ask_with_lone_rows()
   replace_at_random()
-  replace_the_oldest(8192, 8 * mib)
-  replace_the_oldest(8192, 512 * mib)
-  replace_the_oldest(65_536, 4096 * mib)
+  replace_the_oldest(1024 * mib, 8 * mib)
+  replace_the_oldest(1024 * mib, 512 * mib)
+  replace_the_oldest(8192 * mib, 4096 * mib)
 }

@@ -2,10 +2,10 @@
 // others, so this times refusals on README.md's 1 GiB device, with 64 tenants at limits of 8 MiB.
 // It also checks that an eviction's time doesn't go by the size of the device.
 
-import guardrows { Allocator, Device }
+import guardrows { Allocator }
 import random { Rng }
+import ./timing { Tally, allocate_or_tally, best_of, mib, readme_device, time_of }
 
-const mib = 1 << 20
 const tenants = 64
 
 data Sizes { smallest: Int, largest: Int }
@@ -18,7 +18,7 @@ fn Sizes.pick(self, edit rng: Rng) -> Int {
 }
 
 fn empty_heap(mibs: Int) -> Allocator {
-  Allocator.new(Device.striped(16, mibs * 8, 8192, 256), distance: 2, tenants)
+  Allocator.new(readme_device(mibs * mib), distance: 2, tenants)
 }
 
 // The tenants take turns until each has been refused. Returns their new blocks.
@@ -38,38 +38,22 @@ fn fill(edit heap: Allocator, edit rng: Rng, sizes: Sizes) -> List<(Int, Int)> {
 }
 
 fn check_refusals(edit heap: Allocator, edit rng: Rng, name: Str) {
-  var total = 0s, refusals = 0
-  while refusals < 1000 {
+  var refusals = Tally {}
+  while refusals.calls < 1000 {
     (tenant, size) = (rng.below(tenants), all_sizes.pick(edit rng))
-    start = Clock.monotonic()
-    offset = heap.allocate(tenant, size) catch :over_limit {
-      total += Clock.monotonic() - start
-      refusals += 1
-      continue
-    }
-
+    offset = allocate_or_tally(edit heap, tenant, size, edit refusals) else continue
     heap.free(tenant, offset)
   }
 
-  Console.print("{name}: a refusal takes {(total / refusals).micros()} µs")
-  if total / refusals >= 1ms {
-    panic("{name}: a refusal takes {total / refusals} on average")
-  }
-
+  refusals.check_average("a refusal when {name}", 1ms)
   for tenant in 0..tenants { _ = heap.evict(tenant) }
 }
 
-// The best of a few times leaves out the machine's noise.
 fn eviction_time(edit heap: Allocator) -> Duration {
-  var best = 1h
-  for _ in 0..20 {
+  best_of(20, () => {
     for _ in 0..20 { _ = heap.allocate(0, 1000) }
-    start = Clock.monotonic()
-    _ = heap.evict(0)
-    best = min(best, Clock.monotonic() - start)
-  }
-
-  best
+    time_of(() => { _ = heap.evict(0) })
+  })
 }
 
 fn main() {

@@ -1,23 +1,14 @@
-// No claim limits how long a call takes. A refusal has to search everywhere, so this times refusals
-// against the plain way to do that, which is to make the local check on every row.
+// A refusal for lack of room has to search everywhere, so this times refusals against the plain way
+// to do that, which is to make the local check on every row.
 
 import guardrows { Allocator, Device }
 import random { Rng }
+import ./timing { best_of, readme_device, time_of }
 
 // They take up to about 6 times as long. The rest is room for a busy machine.
 const most_times_plain = 50
 
-// The best of a few times leaves out the machine's noise, and work that only the first call does.
-fn best_time<E>(work: fn() fails E) -> Duration fails E {
-  var best = 1h
-  for _ in 0..5 {
-    start = Clock.monotonic()
-    work()
-    best = min(best, Clock.monotonic() - start)
-  }
-
-  best
-}
+fn best_time<E>(work: fn() fails E) -> Duration fails E { best_of(5, () => time_of(work)) }
 
 fn plain_time(device: Device, distance: Int) -> Duration {
   heap = Allocator.new(device, distance, tenants: 1)
@@ -74,7 +65,7 @@ fn check_any_layout(seed: Int) {
 fn main() {
   for seed in 0..60 { check_any_layout(seed) }
 
-  var heap = Allocator.new(Device.striped(16, 8192, 8192, 256), distance: 50, tenants: 1)
+  var heap = Allocator.new(readme_device(), distance: 50, tenants: 1)
   _ = heap.allocate(0, heap.device.size() / 4)
   check_refusals(edit heap, "a quarter of 1 GiB in use")
 }
