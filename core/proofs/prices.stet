@@ -299,6 +299,18 @@ spec fn free_rows(usage: Usage, owner: Owner, span: Span, bank: Int) -> Int {
   to - from - price_of_rows(usage, owner, bank, from, to)
 }
 
+proof fn open_rows_are_outside(usage: Usage, owner: Owner, bank: Int, first: Int, end: Int) {
+  require owner != nobody, 0 <= first <= end <= usage.owners.rows
+  require every row in first..end { usage.allows(:open, bank, row) }
+  claim usage.owners.outside(owner, bank, first, end, usage.distance) == end - first
+
+  counting.all_are_counted(
+    first,
+    end,
+    row => not usage.owners.is_near(owner, bank, row, usage.distance),
+  )
+}
+
 proof fn bank_price_falls_by_free_rows(
   usage: Usage,
   owner: Owner,
