@@ -149,8 +149,9 @@ The claims are on the calls in guardrows.stet, and in rules.stet, which also def
 - That calls return. tests/rules.tests holds random steps to a plain version of the rules, on random masks and distances, and test/large.stet fills devices with the largest rows, the most banks and a million tenants.
 - That a refused call changes no later answer. tests/refusals.tests makes random calls with and without refusals, and core/search.tests holds each search to the answer that it gives with no notes.
 - That a repeated `:no_room` costs at most a few times as much as making the local check on every row. test/search_time.stet times that on random devices, distances and layouts, and fails at 50 times.
-- That a refusal at a limit takes under a millisecond on average, with 64 tenants at limits of 8 MiB on the 1 GiB device, and that an eviction's time doesn't go by the size of the device. test/limit_time.stet times both.
-- That a round of a cache takes under 0.1 ms at limits of up to 4 GiB, and a refusal with 190 lone rows under 1 ms. test/cache_time.stet times those, and compares a large limit with a small one on random devices.
+- That a refusal at a limit takes under a millisecond on average, with 64 tenants at limits of 8 MiB on the 1 GiB device, and with 190 lone rows. test/limit_time.stet times both, and compares a large limit with a small one on random devices.
+- That an eviction's time doesn't go by the size of the device. test/eviction_time.stet times that.
+- That a round of a cache takes under 0.1 ms at limits of up to 4 GiB. test/cache_time.stet times that.
 - That a write or a small resize takes at most ten times as long on a block of 256 MiB as on one of 4 KiB. test/block_time.stet times both, and random sizes and places too.
 - That a block goes where it would with no limit, whenever that's allowed. It's proved of the function that chooses, but only tested of `allocate`.
 - That a resized block moves to the very place that a new one would get.

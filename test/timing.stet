@@ -9,6 +9,13 @@ pub fn readme_device(bytes: Int = 1024 * mib) -> Device {
   Device.striped(banks: 16, rows: bytes / (16 * 8192), row_bytes: 8192, stripe_bytes: 256)
 }
 
+// There are two tenants, and tenant 0 has the limit.
+pub fn limited_heap(device_bytes: Int, limit: Int) -> Allocator {
+  var heap = Allocator.new(readme_device(device_bytes), distance: 2, tenants: 2)
+  heap.set_limit(0, limit)
+  heap
+}
+
 pub fn time_of<E>(work: fn() fails E) -> Duration fails E {
   start = Clock.monotonic()
   work()
