@@ -68,7 +68,7 @@ pub spec fn is_handed_over(
 }
 
 // Every byte has the same holder, and every block and account is as it was. Only the bookkeeping's
-// memory of where not to search may differ.
+// notes of where not to search may differ.
 pub spec fn is_unchanged(before: Allocator, after: Allocator) -> Bool {
   is_handed_over(before, after, 0, 0, :nobody)
     and after.memory[after.bookkeeping_bytes..] == before.memory[before.bookkeeping_bytes..]

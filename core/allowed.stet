@@ -5,7 +5,7 @@
 // is so near an end of the device that it needs fewer guards. So the search tries those first, and
 // goes through the rest of the device only if some shape is affordable at its full price.
 //
-// The trees' limits let it skip whatever has no room, such as the inside of a large territory. They
+// The trees' notes let it skip whatever has no room, such as the inside of a large territory. They
 // don't change its answer, since each part of it finds the lowest allowed place that there is.
 
 part proofs/allowed
@@ -60,7 +60,7 @@ pub fn choose_place(
   proved require ledger.usage.is_place(safe(owner), preferred, preferred + size)
   proved require ledger.usage.is_place(:own(owner), preferred, preferred + size)
     or has_no_own_place(ledger.usage, owner, size)
-  claim books.differ_in_limits(old memory, memory) and is_searchable(books, memory)
+  claim books.differ_in_notes(old memory, memory) and is_searchable(books, memory)
   claim if result is some(start) { is_allowed(ledger, owner, start, start + size) }
   claim result == preferred or not is_allowed(ledger, owner, preferred, preferred + size)
   claim result is not none
@@ -91,7 +91,7 @@ fn find_place(books: Books, edit memory: [u8], request: Request) -> Int? {
   spec usage = books.ledger(old memory).usage
 
   proved require may_search(books, memory, request)
-  claim books.differ_in_limits(old memory, memory) and is_searchable(books, memory)
+  claim books.differ_in_notes(old memory, memory) and is_searchable(books, memory)
   claim if result is some(start) { request.is_met(usage, start) }
   claim result is not none or request.is_unmet(usage, 0, books.cells.count)
 
@@ -127,14 +127,14 @@ fn find_in_scope(
 
   proved require may_search(books, memory, request) and shapes.are_known(usage, request.size)
   claim shapes.are_known(usage, request.size)
-  claim books.differ_in_limits(old memory, memory) and is_searchable(books, memory)
+  claim books.differ_in_notes(old memory, memory) and is_searchable(books, memory)
   claim if result is some(start) { request.is_met(usage, start) }
   claim result is not none or request.is_tried(usage, scope, books.cells.count)
 
   // A safe place grows a territory or is all open. These are where the next of each kind could be.
   var from = 0, growth = 0, open = 0
   while next_stretch(books, memory, request, scope, from) is some(starts) {
-    invariant books.differ_in_limits(old memory, memory) and is_searchable(books, memory)
+    invariant books.differ_in_notes(old memory, memory) and is_searchable(books, memory)
     invariant shapes.are_known(usage, request.size)
     invariant books.is_valid(memory) and from >= 0 and request.is_tried(usage, scope, from)
     invariant every start in from..growth {

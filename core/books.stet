@@ -7,7 +7,7 @@ import ./accounts as account_table { AccountMap, Accounts, differ_in }
 import ./bands as band_table { BandMap, Bands }
 import ./cells as cell_table { Cells, Span }
 import ./device as mapping { Device, cell_bytes }
-import ./holdings as holding_table { HoldingMap, Holdings, limits_follow_rows }
+import ./holdings as holding_table { HoldingMap, Holdings, notes_follow_rows }
 import ./layout { Layout, only_changed, table_in }
 import ./owners { Owner, may_be_near, nobody }
 import ./stripes as bank_sets { Banks, each_bit }
@@ -126,8 +126,8 @@ pub spec fn Books.is_ready(self, memory: [u8]) -> Bool {
     and every band in 0..@device.rows { openings.has(open_tree, band) }
 }
 
-// All that a search may do to the memory is to change the trees' limits.
-pub spec fn Books.differ_in_limits(self, before: [u8], after: [u8]) -> Bool {
+// All that a search may do to the memory is to change the trees' notes.
+pub spec fn Books.differ_in_notes(self, before: [u8], after: [u8]) -> Bool {
   (was, now) = (@ledger(before), @ledger(after))
   @is_ready(after)
     and only_changed(before, after, 0, @end)
@@ -288,7 +288,7 @@ pub fn Books.add_block(self, edit memory: [u8], owner: Owner, block: Span) {
   require 0 <= block.start < block.end <= @cells.count
   proved require @is_valid(memory) and nobody < owner < @holdings.trees.count
   claim @is_valid(memory) and is_added(before.usage, @ledger(memory).usage, owner, block)
-  claim limits_follow_rows(before.holdings, @ledger(memory).holdings)
+  claim notes_follow_rows(before.holdings, @ledger(memory).holdings)
     and @ledger(memory).openings == before.openings
   claim only_changed(old memory, memory, 0, @end)
   claim differ_in(before.accounts, @accounts.map(memory), owner, :blocks)
@@ -341,7 +341,7 @@ pub fn Books.remove_block(self, edit memory: [u8], owner: Owner, block: Span) ->
     and owner < @holdings.trees.count
     and before.usage.has_block(owner, block.start, block.end)
   claim @is_valid(memory) and is_removed(before.usage, @ledger(memory).usage, owner, block)
-  claim limits_follow_rows(before.holdings, @ledger(memory).holdings)
+  claim notes_follow_rows(before.holdings, @ledger(memory).holdings)
     and @ledger(memory).openings == before.openings
   claim result or @owner_map(memory) == before.usage.owners
   claim only_changed(old memory, memory, 0, @end)

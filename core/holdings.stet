@@ -24,7 +24,7 @@ pub type Holdings {
   claim 0 <= @bank_bits <= 6 and @trees.nodes == @bands << @bank_bits
   claim @at + @trees.nodes * slot_bytes <= @filled_at and @filled_at + @bands * 8 <= @trees.at
 
-// The slots, as claims see them. Searches never change these, but only the trees' limits.
+// The slots, as claims see them. Searches never change these, but only the trees' notes.
 pub spec data Slots { bands: Int, count: Int, bank_bits: Int, slot_bytes: [u8], filled_bytes: [u8] }
 
 pub spec fn Holdings.slots(self, memory: [u8]) -> Slots {
@@ -74,8 +74,8 @@ pub spec fn Holdings.map(self, memory: [u8]) -> HoldingMap {
   HoldingMap { slots: @slots(memory), forest: @trees.forest(memory) }
 }
 
-// The limit of an owner's holding in a band, or 0 if it has none.
-pub spec fn HoldingMap.limit(self, owner: Int, band: Int, kind: Int) -> Int {
+// The note of an owner's holding in a band, or 0 if it has none.
+pub spec fn HoldingMap.note(self, owner: Int, band: Int, kind: Int) -> Int {
   opaque
 
   claim 0 <= result <= unknown
@@ -83,7 +83,7 @@ pub spec fn HoldingMap.limit(self, owner: Int, band: Int, kind: Int) -> Int {
   if @slots.holding(owner, band) == -1 {
     0
   } else {
-    @forest.limit(@slots.holding(owner, band), kind)
+    @forest.note(@slots.holding(owner, band), kind)
   }
 }
 
@@ -204,43 +204,43 @@ pub fn Holdings.next_band(self, memory: [u8], owner: Owner, from: Int) -> Int? {
   @band(holding)
 }
 
-pub spec fn is_limit_set(
+pub spec fn is_note_set(
   before: HoldingMap,
   after: HoldingMap,
   owner: Int,
   band: Int,
   kind: Int,
-  cells: Int,
+  room: Int,
 ) -> Bool {
   every other: Int {
     every other_band: Int {
       every other_kind in 0..kinds {
-        after.limit(other, other_band, other_kind)
+        after.note(other, other_band, other_kind)
           == if other == owner and other_band == band and other_kind == kind {
-            cells
+            room
           } else {
-            before.limit(other, other_band, other_kind)
+            before.note(other, other_band, other_kind)
           }
       }
     }
   }
 }
 
-// Each holding's limits have been forgotten, unless its rows are as they were.
-pub spec fn limits_follow_rows(before: HoldingMap, after: HoldingMap) -> Bool {
+// Each holding's notes have been forgotten, unless its rows are as they were.
+pub spec fn notes_follow_rows(before: HoldingMap, after: HoldingMap) -> Bool {
   every owner: Int {
     every band: Int {
       every kind in 0..kinds {
-        (banks, limit) = (after.slots.banks_in(owner, band), after.limit(owner, band, kind))
-        limit == (if banks == 0 { 0 } else { unknown })
+        (banks, note) = (after.slots.banks_in(owner, band), after.note(owner, band, kind))
+        note == (if banks == 0 { 0 } else { unknown })
           or (banks == before.slots.banks_in(owner, band)
-            and limit == before.limit(owner, band, kind))
+            and note == before.note(owner, band, kind))
       }
     }
   }
 }
 
-// One holding has new rows and no limits, or is gone, and the others are as they were.
+// One holding has new rows and unknown notes, or is gone, and the others are as they were.
 pub spec fn are_banks_set(
   before: HoldingMap,
   after: HoldingMap,
@@ -262,9 +262,9 @@ pub spec fn are_banks_set(
     and every other: Int {
       every other_band: Int {
         every kind in 0..kinds {
-          after.limit(other, other_band, kind)
+          after.note(other, other_band, kind)
             == if other != owner or other_band != band {
-              before.limit(other, other_band, kind)
+              before.note(other, other_band, kind)
             } else if banks == 0 {
               0
             } else {
@@ -298,7 +298,7 @@ pub fn Holdings.set_banks(self, edit memory: [u8], owner: Owner, band: Int, bank
   if banks == 0 {
     @trees.remove(edit memory, owner, holding)
   } else {
-    @trees.forget_limits(edit memory, holding)
+    @trees.forget_notes(edit memory, holding)
   }
 
   proof same_bytes_same_slots(self, stored, memory)
@@ -306,7 +306,7 @@ pub fn Holdings.set_banks(self, edit memory: [u8], owner: Owner, band: Int, bank
 }
 
 // Makes searches try all of a band's holdings again.
-pub fn Holdings.forget_limits(self, edit memory: [u8], band: Int) {
+pub fn Holdings.forget_notes(self, edit memory: [u8], band: Int) {
   spec before = @map(old memory)
 
   proved require @trees.end <= memory.size and before.is_valid() and 0 <= band < @bands
@@ -315,11 +315,11 @@ pub fn Holdings.forget_limits(self, edit memory: [u8], band: Int) {
   claim every owner: Int {
     every other: Int {
       every kind in 0..kinds {
-        @map(memory).limit(owner, other, kind)
+        @map(memory).note(owner, other, kind)
           == if other == band and before.slots.banks_in(owner, band) != 0 {
             unknown
           } else {
-            before.limit(owner, other, kind)
+            before.note(owner, other, kind)
           }
       }
     }
@@ -333,13 +333,13 @@ pub fn Holdings.forget_limits(self, edit memory: [u8], band: Int) {
     invariant forests.have_same_members(before.forest, @trees.forest(memory))
     invariant every holding: Int {
       every kind in 0..kinds {
-        @trees.forest(memory).limit(holding, kind)
+        @trees.forest(memory).note(holding, kind)
           == if before.slots.is_filled(holding)
               and band_of(@bank_bits, holding) == band
               and slot_of(@bank_bits, holding) < slot {
                 unknown
               } else {
-                before.forest.limit(holding, kind)
+                before.forest.note(holding, kind)
               }
       }
     }
@@ -349,7 +349,7 @@ pub fn Holdings.forget_limits(self, edit memory: [u8], band: Int) {
       and before.forest.has(before.slots.owner(holding), holding)
     proof forests.members_are_nodes(before.forest)
     prove @trees.forest(memory).has(before.slots.owner(holding), holding)
-    @trees.forget_limits(edit memory, holding)
+    @trees.forget_notes(edit memory, holding)
   })
 
   proof same_bytes_same_slots(self, old memory, memory)

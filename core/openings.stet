@@ -8,13 +8,13 @@ import ./cells { Span }
 import ./device as mapping { Row, cell_bytes }
 import ./layout { only_changed }
 import ./owners { Owner }
-import ./runs { Fit, limit_for, reach_of_runs, scan_band }
+import ./runs { Fit, note_for, reach_of_runs, scan_band }
 import ./stripes { Banks }
 import ./trees as forests { Forest, unknown }
 import ./usage as usages { Rule, Usage, is_added, is_removed }
 
-// A band has two limits. One is on the cells in a run of open rows that touches it. The other is on
-// the height of a *column* through it, which is consecutive open rows of one bank.
+// A band has two notes. One is on the cells in a run of open rows that touches it. The other is on
+// the rows in a *column* through it, which is consecutive open rows of one bank.
 const open_rows = 0
 const open_column = 1
 
@@ -22,7 +22,7 @@ const open_column = 1
 // save guards, but would cut the free memory into smaller pieces.
 const growth_room = 3
 
-// Each open place touches a band whose limit has room for it, so no search passes over it.
+// Each open place touches a band whose note has room for it, so no search passes over it.
 pub spec fn hide_nothing(usage: Usage, forest: Forest) -> Bool {
   opaque
 
@@ -36,7 +36,7 @@ pub spec fn hide_nothing(usage: Usage, forest: Forest) -> Bool {
 // All that a search for open rows may do.
 pub spec fn is_searched(books: Books, before: [u8], after: [u8]) -> Bool {
   (was, now) = (books.ledger(before), books.ledger(after))
-  books.differ_in_limits(before, after)
+  books.differ_in_notes(before, after)
     and now.holdings == was.holdings
     and hide_nothing(now.usage, now.openings)
 }
@@ -45,11 +45,11 @@ pub spec fn may_search(books: Books, memory: [u8]) -> Bool {
   books.is_ready(memory) and hide_nothing(books.ledger(memory).usage, books.openings.forest(memory))
 }
 
-// No limit on open rows is lower, and those in some bands have been forgotten.
+// No note on open rows is lower, and those in some bands have been forgotten.
 pub spec fn are_forgotten(before: Forest, after: Forest, first: Int, last: Int) -> Bool {
   every band in 0..before.nodes {
-    after.limit(band, open_rows)
-      >= if first <= band <= last { unknown } else { before.limit(band, open_rows) }
+    after.note(band, open_rows)
+      >= if first <= band <= last { unknown } else { before.note(band, open_rows) }
   }
 }
 
@@ -67,7 +67,7 @@ pub fn prepare(books: Books, edit memory: [u8]) {
 
     invariant only_changed(old memory, memory, books.openings.at, books.openings.end)
       and forest.is_valid()
-    invariant every node in 0..band { forest.limit(node, open_rows) == unknown }
+    invariant every node in 0..band { forest.note(node, open_rows) == unknown }
     invariant every tree: Int {
       every node: Int {
         forest.has(tree, node) == (tree == open_tree and 0 <= node < band)
@@ -84,7 +84,7 @@ pub fn prepare(books: Books, edit memory: [u8]) {
     books.openings.at,
     books.openings.end,
   )
-  proof unknown_limits_hide_nothing(books.ledger(memory).usage, books.openings.forest(memory))
+  proof unknown_notes_hide_nothing(books.ledger(memory).usage, books.openings.forest(memory))
 }
 
 // Tenants who took turns to settle right behind each other's guards would hem each other in, and
@@ -148,7 +148,7 @@ pub fn start_column(books: Books, edit memory: [u8], rows_held: Int, size: Int) 
     }
 
     spec last = memory
-    books.openings.set_limit(edit memory, band, open_column, tallest)
+    books.openings.set_note(edit memory, band, open_column, tallest)
     proof openings_were_searched(books, last, memory)
     proof lowering_hides_nothing(
       books.ledger(last).usage,
@@ -264,20 +264,20 @@ fn find_open(books: Books, edit memory: [u8], size: Int, lowest: Int) -> Fit? {
         return Fit { band, start }
       }
       :too_short(found) => {
-        limit = limit_for(books, found.longest)
-        books.openings.set_limit(edit memory, band, open_rows, limit)
+        note = note_for(books, found.longest)
+        books.openings.set_note(edit memory, band, open_rows, note)
         from = books.cells.band_of(found.end)
         prove from > band
         proof openings_were_searched(books, last, memory)
-        proof usages.bands_are_limited(usage, :open, band, found.end, found.longest, found.longest)
-        proof usages.bands_are_limited(usage, :open, band, found.end, found.longest, size - 1)
+        proof usages.bands_are_bounded(usage, :open, band, found.end, found.longest, found.longest)
+        proof usages.bands_are_bounded(usage, :open, band, found.end, found.longest, size - 1)
         proof lowering_hides_nothing(
           usage,
           books.openings.forest(last),
           books.openings.forest(memory),
           band,
           open_rows,
-          limit,
+          note,
         )
       }
     }
@@ -309,7 +309,7 @@ fn open_banks(books: Books, memory: [u8], band: Int) -> Banks {
 // Call this when rows in some bands may have become open.
 pub fn note_opened(books: Books, edit memory: [u8], range: BandRange) {
   proved require books.is_ready(memory) and 0 <= range.first <= range.last < books.bands.count
-  claim books.differ_in_limits(old memory, memory)
+  claim books.differ_in_notes(old memory, memory)
   claim books.holdings.map(memory) == books.holdings.map(old memory)
   claim are_forgotten(
     books.openings.forest(old memory),
@@ -324,7 +324,7 @@ pub fn note_opened(books: Books, edit memory: [u8], range: BandRange) {
 
     proof ready_books_have_trees(books, memory)
     spec last = memory
-    books.openings.raise_limit(edit memory, band, open_column, unknown)
+    books.openings.raise_note(edit memory, band, open_column, unknown)
     proof openings_were_searched(books, last, memory)
   }
 
@@ -337,11 +337,11 @@ pub fn note_opened(books: Books, edit memory: [u8], range: BandRange) {
       reached.first,
       band - 1,
     )
-    invariant books.differ_in_limits(old memory, memory)
+    invariant books.differ_in_notes(old memory, memory)
 
     proof ready_books_have_trees(books, memory)
     spec last = memory
-    books.openings.raise_limit(edit memory, band, open_rows, unknown)
+    books.openings.raise_note(edit memory, band, open_rows, unknown)
     proof openings_were_searched(books, last, memory)
   }
 }

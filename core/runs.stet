@@ -11,8 +11,8 @@ import ./stripes { Banks, all_cells, highest_bit }
 import ./trees { unknown }
 import ./usage { Rule, Usage }
 
-// A run that's longer than this many bands gets no limit, and is measured again by each search that
-// meets it. In return, releasing a row only has to reset the limits within this many bands.
+// A run that's longer than this many bands is noted as unknown, so each search that meets it
+// measures it again. In return, releasing a row only has to forget the notes within this many.
 pub const longest_remembered = 32
 
 pub type Scan = fits_at(Int) | too_short(Shortfall)
@@ -55,14 +55,14 @@ pub fn scan_band(
     :too_short(found) => 0 <= found.longest < size
       and found.start <= books.device.band_start(band)
       and books.device.band_start(band + 1) <= found.end <= books.cells.count
-      and usage.is_limited(rule, found.start, found.end, found.longest)
+      and usage.is_bounded(rule, found.start, found.end, found.longest)
   }
 
   whole = books.cells.of_band(band)
   banks = usable(band)
   proof mapping.bands_are_even(books.device, band)
   proof band_follows_rule(usage, rule, banks, band)
-  proof if banks == 0 { empty_band_is_limited(usage, rule, whole.start, whole.end) }
+  proof if banks == 0 { empty_band_is_bounded(usage, rule, whole.start, whole.end) }
   if banks == 0 {
     return :too_short(Shortfall { start: whole.start, end: whole.end, longest: 0, band })
   }
@@ -273,8 +273,8 @@ pub fn run_start(
   stop
 }
 
-// Returns the limit to record after a search has failed.
-pub fn limit_for(books: Books, longest_run: Int) -> Int {
+// Returns the note to record after a search has failed.
+pub fn note_for(books: Books, longest_run: Int) -> Int {
   claim result == unknown
     or (result == longest_run and longest_run < longest_remembered * books.device.band_cells())
 

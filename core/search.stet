@@ -1,35 +1,35 @@
 // Chooses where a block goes: in its owner's rows if it fits there, or else in new rows as close to
-// those as it can, or else in a new territory. It also keeps the trees' limits high enough that no
+// those as it can, or else in a new territory. It also keeps the trees' notes high enough that no
 // place is missed.
 //
 // A safe place either has only open rows, or has one that's within the distance of one of the
 // owner's holdings. So if all of these searches fail, there's no safe place at all.
 //
-// A refused request lowers limits too, so they may only ever save time. Each search has to give the
-// answer that it would give if every limit were unknown.
+// A refused request lowers notes too, so they may only ever save time. Each search has to give the
+// answer that it would give if every note were unknown.
 
 part proofs/search
 
 import ./accounts { differ_in }
 import ./bands { BandRange }
-import ./books as bookkeeping { Books, Ledger, holding_limit_was_set, ready_books_have_trees }
+import ./books as bookkeeping { Books, Ledger, holding_note_was_set, ready_books_have_trees }
 import ./cells { Span }
 import ./device as mapping { Device }
-import ./holdings as holding_table { HoldingMap, limits_follow_rows }
+import ./holdings as holding_table { HoldingMap, notes_follow_rows }
 import ./openings
 import ./owners { Owner, are_near, may_be_near, nobody }
 import ./runs {
-  Fit, Scan, Shortfall, limit_for, longest_remembered, reach_of_runs, run_end, run_start, scan_band,
+  Fit, Scan, Shortfall, note_for, longest_remembered, reach_of_runs, run_end, run_start, scan_band,
 }
 import ./stripes { Banks, all_cells }
 import ./trees { kinds, unknown }
 import ./usage as usages { Rule, Usage, is_added, is_removed }
 
-// How far a search may go from a holding. A holding has a limit for each, and all but the first are
+// How far a search may go from a holding. A holding has a note for each, and all but the first are
 // only about places that need a new row.
 type Reach = own_rows | same_banks | same_band | nearby
 
-// The books are ready, and their limits hide no place from a search.
+// The books are ready, and their notes hide no place from a search.
 pub spec fn is_searchable(books: Books, memory: [u8]) -> Bool {
   ledger = books.ledger(memory)
   openings.may_search(books, memory) and hide_nothing(ledger.usage, ledger.holdings)
@@ -51,7 +51,7 @@ pub fn find_place(books: Books, edit memory: [u8], owner: Owner, size: Int) -> I
   proved require is_searchable(books, memory)
     and nobody < owner < books.holdings.trees.count
     and size > 0
-  claim books.differ_in_limits(old memory, memory) and is_searchable(books, memory)
+  claim books.differ_in_notes(old memory, memory) and is_searchable(books, memory)
   claim if result is some(start) { usage.is_place(safe(owner), start, start + size) }
   claim result is not none
     or every start in 0..books.cells.count { not usage.is_place(safe(owner), start, start + size) }
@@ -124,7 +124,7 @@ pub fn has_own_place(books: Books, edit memory: [u8], owner: Owner, size: Int) -
   proved require is_searchable(books, memory)
     and nobody < owner < books.holdings.trees.count
     and size > 0
-  claim books.differ_in_limits(old memory, memory) and is_searchable(books, memory)
+  claim books.differ_in_notes(old memory, memory) and is_searchable(books, memory)
   claim result
     == any start in 0..books.cells.count { usage.is_place(:own(owner), start, start + size) }
 
@@ -142,7 +142,7 @@ fn find_near(books: Books, edit memory: [u8], owner: Owner, size: Int, reach: Re
   proved require is_searchable(books, memory)
     and nobody < owner < books.holdings.trees.count
     and size > 0
-  claim books.differ_in_limits(old memory, memory) and is_searchable(books, memory)
+  claim books.differ_in_notes(old memory, memory) and is_searchable(books, memory)
   claim if result is some(start) { usage.is_place(safe(owner), start, start + size) }
   claim if reach is :own_rows and result is some(start) {
     usage.is_place(:own(owner), start, start + size)
@@ -164,7 +164,7 @@ pub fn skip_to_growth(books: Books, edit memory: [u8], owner: Owner, size: Int, 
     and nobody < owner < books.holdings.trees.count
     and size > 0
     and 0 <= from <= books.cells.count
-  claim books.differ_in_limits(old memory, memory) and is_searchable(books, memory)
+  claim books.differ_in_notes(old memory, memory) and is_searchable(books, memory)
   claim result >= from
     and every start in from..result { not is_growth(usage, owner, start, start + size) }
 
@@ -189,7 +189,7 @@ fn find_from(
     and nobody < owner < books.holdings.trees.count
     and size > 0
     and 0 <= lowest <= books.device.rows
-  claim books.differ_in_limits(old memory, memory) and is_searchable(books, memory)
+  claim books.differ_in_notes(old memory, memory) and is_searchable(books, memory)
   claim if result is some(fit) { usage.is_place(safe(owner), fit.start, fit.start + size) }
   claim if reach is :own_rows and result is some(fit) {
     usage.is_place(:own(owner), fit.start, fit.start + size)
@@ -203,7 +203,7 @@ fn find_from(
   while holdings.trees.first_fit(memory, owner, Int(reach), size, from) is some(holding) {
     spec map = holdings.map(memory)
 
-    invariant books.differ_in_limits(old memory, memory) and is_searchable(books, memory)
+    invariant books.differ_in_notes(old memory, memory) and is_searchable(books, memory)
     invariant from >= 0 and every band in lowest..books.device.rows {
       map.slots.holding(owner, band) >= from or is_passed(usage, map, owner, band, size, reach)
     }
@@ -226,11 +226,11 @@ fn find_from(
         return Fit { band: holdings.band(holding), start }
       }
       :too_short(found) => {
-        limit = limit_for(books, found.longest)
-        holdings.trees.set_limit(edit memory, holding, Int(reach), limit)
-        proof holding_limit_was_set(books, last, memory, owner, home, Int(reach), limit)
-        proof limits_can_rise(usage, owner, home, reach, found.longest, size - 1)
-        proof lowering_hides_nothing(usage, before, holdings.map(memory), owner, home, reach, limit)
+        note = note_for(books, found.longest)
+        holdings.trees.set_note(edit memory, holding, Int(reach), note)
+        proof holding_note_was_set(books, last, memory, owner, home, Int(reach), note)
+        proof bounds_can_rise(usage, owner, home, reach, found.longest, size - 1)
+        proof lowering_hides_nothing(usage, before, holdings.map(memory), owner, home, reach, note)
 
         // This search has the same usable rows for every holding, and mostly the same bands.
         if reach is :nearby { earlier = found }
@@ -278,7 +278,7 @@ fn scan_around(books: Books, memory: [u8], probe: Probe, earlier: Shortfall?) ->
 
   claim if result is :too_short(found) {
     is_measured(books.ledger(memory).usage, rule_for(books, memory, probe), found, probe.size)
-      and is_limited(
+      and is_bounded(
         books.ledger(memory).usage,
         probe.owner,
         holding_table.band_of(books.holdings.bank_bits, probe.holding),
@@ -296,7 +296,7 @@ fn scan_around(books: Books, memory: [u8], probe: Probe, earlier: Shortfall?) ->
     :nearby => radius(books)
   }
 
-  // Start afresh once the longest run may be out of reach, or the limit would be too high.
+  // Start afresh once the longest run may be out of reach, or the note would be too high.
   middle = books.cells.of_band(home).start
   var measured = match earlier {
     some(known) if known.start <= middle < known.end and known.band >= home - steps => known
@@ -330,7 +330,7 @@ fn scan_around(books: Books, memory: [u8], probe: Probe, earlier: Shortfall?) ->
     }
   }
 
-  proof measured_bands_are_limited(usage, rule, measured, probe.size, home - steps, home + steps)
+  proof measured_bands_are_bounded(usage, rule, measured, probe.size, home - steps, home + steps)
   :too_short(measured)
 }
 
@@ -430,7 +430,7 @@ pub fn safe_banks(books: Books, memory: [u8], owner: Owner, band: Int) -> Banks 
   banks
 }
 
-// Adds a block. A holding that gains a row forgets its limits, so no others need to be raised.
+// Adds a block. A holding that gains a row forgets its notes, so no others need to be raised.
 pub fn add_block(books: Books, edit memory: [u8], owner: Owner, block: Span) {
   spec before = books.ledger(old memory).usage
 
@@ -451,7 +451,7 @@ pub fn add_block(books: Books, edit memory: [u8], owner: Owner, block: Span) {
   proof usages.adding_keeps_blocks(before, books.ledger(memory).usage, owner, block)
 }
 
-// Removes a block, and raises the limits on the places that this makes.
+// Removes a block, and raises the notes on the places that this makes.
 pub fn remove_block(books: Books, edit memory: [u8], owner: Owner, block: Span) {
   spec before = books.ledger(old memory)
 
@@ -496,7 +496,7 @@ fn note_freed_cells(books: Books, edit memory: [u8], owner: Owner, block: Span) 
   proved require books.is_ready(memory)
     and owner != nobody
     and before.usage.is_place(:own(owner), block.start, block.end)
-  claim books.differ_in_limits(old memory, memory)
+  claim books.differ_in_notes(old memory, memory)
     and books.openings.forest(memory) == before.openings
   claim are_raised(before.holdings, books.holdings.map(memory))
   claim are_overlaps_known(before.usage, books.holdings.map(memory), owner, block)
@@ -522,7 +522,7 @@ fn note_freed_cells(books: Books, edit memory: [u8], owner: Owner, block: Span) 
   is_enclosed = books.cells.is_blocked(memory, start - 1) and books.cells.is_blocked(memory, end)
   if not is_enclosed { forget_same_banks(books, edit memory, owner, block) }
   for band in books.cells.band_of(block.start)..books.cells.band_of(block.end - 1) + 1 {
-    invariant books.differ_in_limits(old memory, memory)
+    invariant books.differ_in_notes(old memory, memory)
     invariant books.openings.forest(memory) == before.openings
       and are_raised(before.holdings, holdings.map(memory))
     invariant every done in books.device.band_of(block.start)..band {
@@ -531,12 +531,12 @@ fn note_freed_cells(books: Books, edit memory: [u8], owner: Owner, block: Span) 
 
     proof ready_books_have_trees(books, memory)
     holding = holdings.find(memory, owner, band) else panic("the block's rows are still held")
-    raise_limit(books, edit memory, holding, :own_rows, end - start)
+    raise_note(books, edit memory, holding, :own_rows, end - start)
     if is_enclosed { continue }
 
     // The run might go on into a row that the owner could take.
-    raise_limit(books, edit memory, holding, :same_band, unknown)
-    raise_limit(books, edit memory, holding, :nearby, unknown)
+    raise_note(books, edit memory, holding, :same_band, unknown)
+    raise_note(books, edit memory, holding, :nearby, unknown)
   }
 
   proof run_has_every_overlap(
@@ -556,17 +556,17 @@ fn forget_same_banks(books: Books, edit memory: [u8], owner: Owner, freed: Span)
   spec before = books.ledger(old memory)
 
   proved require books.is_ready(memory) and freed.is_in(books.device)
-  claim books.differ_in_limits(old memory, memory)
+  claim books.differ_in_notes(old memory, memory)
     and books.openings.forest(memory) == before.openings
   claim are_raised(before.holdings, books.holdings.map(memory))
 
   affected = books.bands.widen(reach_of_runs(books, memory, bands_under(books, freed)), 1)
   for band in affected.first..affected.last + 1 {
-    invariant books.differ_in_limits(old memory, memory)
+    invariant books.differ_in_notes(old memory, memory)
 
     proof ready_books_have_trees(books, memory)
     holding = books.holdings.find(memory, owner, band) else continue
-    raise_limit(books, edit memory, holding, :same_banks, unknown)
+    raise_note(books, edit memory, holding, :same_banks, unknown)
   }
 }
 
@@ -574,30 +574,23 @@ fn bands_under(books: Books, span: Span) -> BandRange {
   BandRange { first: books.cells.band_of(span.start), last: books.cells.band_of(span.end - 1) }
 }
 
-fn raise_limit(books: Books, edit memory: [u8], holding: Int, reach: Reach, cells: Int) {
+fn raise_note(books: Books, edit memory: [u8], holding: Int, reach: Reach, room: Int) {
   spec before = books.holdings.map(old memory)
   spec owner = before.slots.owner(holding)
   spec band = holding_table.band_of(books.holdings.bank_bits, holding)
-  spec limit = max(before.limit(owner, band, Int(reach)), cells)
+  spec note = max(before.note(owner, band, Int(reach)), room)
 
   proved require books.is_ready(memory)
     and holding >= 0
     and before.slots.holding(owner, band) == holding
-  claim books.differ_in_limits(old memory, memory)
+  claim books.differ_in_notes(old memory, memory)
     and books.openings.forest(memory) == books.openings.forest(old memory)
-  claim holding_table.is_limit_set(
-    before,
-    books.holdings.map(memory),
-    owner,
-    band,
-    Int(reach),
-    limit,
-  )
+  claim holding_table.is_note_set(before, books.holdings.map(memory), owner, band, Int(reach), note)
 
   proof ready_books_have_trees(books, memory)
   proof holding_table.holding_is_found(before, owner, band)
-  books.holdings.trees.raise_limit(edit memory, holding, Int(reach), cells)
-  proof holding_limit_was_set(books, old memory, memory, owner, band, Int(reach), limit)
+  books.holdings.trees.raise_note(edit memory, holding, Int(reach), room)
+  proof holding_note_was_set(books, old memory, memory, owner, band, Int(reach), note)
 }
 
 // Call this after removing a block that was the last in some row. Its guards may be gone too, which
@@ -608,7 +601,7 @@ fn note_released_rows(books: Books, edit memory: [u8], block: Span) {
   spec high = books.device.band_of(block.end - 1) + books.bands.distance
 
   proved require books.is_ready(memory) and block.is_in(books.device)
-  claim books.differ_in_limits(old memory, memory)
+  claim books.differ_in_notes(old memory, memory)
     and are_raised(before.holdings, books.holdings.map(memory))
   claim openings.are_forgotten(before.openings, books.openings.forest(memory), low, high)
   claim any reached: BandRange {
@@ -623,14 +616,14 @@ fn note_released_rows(books: Books, edit memory: [u8], block: Span) {
   reached = reach_of_runs(books, memory, unguarded)
   affected = bands.widen(reached, radius(books))
   for band in affected.first..affected.last + 1 {
-    invariant books.differ_in_limits(old memory, memory)
+    invariant books.differ_in_notes(old memory, memory)
     invariant books.openings.forest(memory) == opened
       and are_raised(before.holdings, books.holdings.map(memory))
     invariant are_forgotten(books.holdings.map(memory), books.device.rows, affected.first, band - 1)
 
     spec last = memory
     proof ready_books_have_trees(books, memory)
-    books.holdings.forget_limits(edit memory, band)
+    books.holdings.forget_notes(edit memory, band)
     proof bookkeeping.holdings_were_searched(books, last, memory)
   }
 

@@ -1,15 +1,15 @@
-// Limits may save a search time, but never change its answer. A search that misses one place often
+// Notes may save a search time, but never change its answer. A search that misses one place often
 // finds another, so the rules can't be relied on to show that. Here each search is compared with
-// the same one on a copy in which every limit has been forgotten.
+// the same one on a copy in which every note has been forgotten.
 
 import random
 import ./helpers { cell_in, empty_books, four_banks, whole_row }
 
-fn without_limits(books: Books, take memory: List<u8>) -> List<u8> {
+fn without_notes(books: Books, take memory: List<u8>) -> List<u8> {
   var fresh = memory
   for band in 0..books.bands.count {
-    books.openings.forget_limits(edit fresh, band)
-    books.holdings.forget_limits(edit fresh, band)
+    books.openings.forget_notes(edit fresh, band)
+    books.holdings.forget_notes(edit fresh, band)
   }
 
   fresh
@@ -25,7 +25,7 @@ fn nearest_place(books: Books, edit memory: [u8], owner: Owner, size: Int) -> (R
 }
 
 fn expect_same_searches(books: Books, edit memory: List<u8>, owner: Owner, size: Int, rows: Int) {
-  var fresh = without_limits(books, memory)
+  var fresh = without_notes(books, memory)
   expect nearest_place(books, edit memory, owner, size)
     == nearest_place(books, edit fresh, owner, size)
   expect openings.start_territory(books, edit memory, rows, size)
@@ -35,9 +35,9 @@ fn expect_same_searches(books: Books, edit memory: List<u8>, owner: Owner, size:
   expect find_place(books, edit memory, owner, size) == find_place(books, edit fresh, owner, size)
 }
 
-// A limit that's only a little too low hides just the largest place, so this looks for that one.
+// A note that's only a little too low hides just the largest place, so this looks for that one.
 fn expect_largest_is_found(books: Books, edit memory: List<u8>, owner: Owner, reach: Reach) {
-  var fresh = without_limits(books, memory), largest = 0
+  var fresh = without_notes(books, memory), largest = 0
   for bit in reverse 0..books.cells.count.bit_width() {
     size = largest + (1 << bit)
     if find_near(books, edit fresh, owner, size, reach) is not none { largest = size }
@@ -92,20 +92,20 @@ test "a holding that gains a row is searched again, in that row and along its ba
 }
 
 // A row that its owner could take was safe already, so the two widest searches can't really find
-// more. Their limits are set too low here, to show that they're forgotten all the same.
+// more. Their notes are set too low here, to show that they're forgotten all the same.
 test "every kind of search tries a holding again when its rows change" {
   (books, empty) = empty_books(four_banks(48), distance: 1, owners: 4)
   var memory = copy empty
   books.add_block(edit memory, 1, whole_row(0, 0))
   reach = each(Reach.all)
-  books.holdings.trees.set_limit(edit memory, 0, Int(reach), 0)
+  books.holdings.trees.set_note(edit memory, 0, Int(reach), 0)
   expect find_near(books, edit memory, 1, 1, reach) is none
 
   books.add_block(edit memory, 1, Span { start: 16, end: 17 })
   expect find_near(books, edit memory, 1, 1, reach) is not none
 }
 
-test "remembered limits never change which place is found" {
+test "remembered notes never change which place is found" {
   var rng = random.new(each(0..48))
   bands = each(24, 160)
   device = Device.striped(4, bands, 1024, 64 << rng.below(5))
@@ -126,7 +126,7 @@ test "remembered limits never change which place is found" {
 
     expect_largest_is_found(books, edit memory, u32(rng.between(1, 3)), Reach.all[rng.below(4)])
 
-    // The last size fits nowhere, which brings every limit down as far as it goes.
+    // The last size fits nowhere, which brings every note down as far as it goes.
     for size in [rng.between(1, 64), rng.between(1, 400), rng.between(1, bands * 64), 1 << 20] {
       for owner in 1..4 {
         expect_same_searches(books, edit memory, u32(owner), size, rng.below(12))
@@ -135,8 +135,8 @@ test "remembered limits never change which place is found" {
   }
 }
 
-// A limit that's too high hides nothing, so no claim is about it. But it makes searches slow.
-test "what's carried from one holding to the next changes no place and no limit" {
+// A note that's too high hides nothing, so no claim is about it. But it makes searches slow.
+test "what's carried from one holding to the next changes no place and no note" {
   var rng = random.new(each(0..40))
   device = Device.striped(4, 160, 1024, 64 << rng.below(5))
   (books, empty) = empty_books(device, distance: rng.below(12), owners: 4)

@@ -1,10 +1,11 @@
 // Search trees that find the lowest node where a block of some size might fit.
 //
-// Nodes are numbered from 0, and each is in at most one tree. A node has a *limit* for each kind of
-// search, which is the most cells that the search could find there. Limits may be too high: a
-// search that fails at a node lowers its limit, so that it isn't tried again in vain.
+// Nodes are numbered from 0, and each is in at most one tree. A node has a *note* for each kind of
+// search, which is the most room that the search could find there. Each kind has its own unit: most
+// count cells, but openings.stet's `open_column` counts rows. A note may be too high. A search that
+// fails at a node lowers its note, so that it isn't tried again in vain.
 //
-// Each tree is a treap that's ordered by node number. A node also keeps the highest limits in its
+// Each tree is a treap that's ordered by node number. A node also keeps the highest notes in its
 // subtree, so a search passes over all the nodes that are too small in logarithmic time.
 
 part proofs/trees
@@ -15,7 +16,7 @@ pub const kinds = 4
 
 pub type Kind = Int where 0 <= it < kinds
 
-// The limit of a node that every search has to try.
+// The highest note, which makes every search try its node. To *forget* a note is to set it to this.
 pub const unknown = 0xffff_ffff
 
 // A node's fields, each of 32 bits. A link is a node's number plus 1, which leaves 0 for a node of
@@ -23,8 +24,8 @@ pub const unknown = 0xffff_ffff
 const left = 0
 const right = 1
 const parent = 2
-const limits = 3
-const highest = limits + kinds
+const notes = 3
+const highest = notes + kinds
 const fields = highest + kinds
 const node_bytes = 48
 const no_link = 0
@@ -65,12 +66,12 @@ pub spec fn Forest.is_member(self, node: Int) -> Bool {
   any tree in 0..@trees { @has(tree, node) }
 }
 
-pub spec fn Forest.limit(self, node: Int, kind: Int) -> Int {
+pub spec fn Forest.note(self, node: Int, kind: Int) -> Int {
   opaque
 
   claim 0 <= result <= unknown
 
-  if 0 <= node < @nodes and 0 <= kind < kinds { @get(node + 1, limits + kind) } else { 0 }
+  if 0 <= node < @nodes and 0 <= kind < kinds { @get(node + 1, notes + kind) } else { 0 }
 }
 
 pub spec fn Forest.is_valid(self) -> Bool {
@@ -85,16 +86,12 @@ pub spec fn have_same_members(before: Forest, after: Forest) -> Bool {
   }
 }
 
-// One node's limit for one kind of search has been set, and the forest is otherwise as it was.
-pub spec fn is_limit_set(before: Forest, after: Forest, node: Int, kind: Int, cells: Int) -> Bool {
+// One node's note for one kind of search has been set, and the forest is otherwise as it was.
+pub spec fn is_note_set(before: Forest, after: Forest, node: Int, kind: Int, room: Int) -> Bool {
   after.is_valid() and have_same_members(before, after) and every other: Int {
     every other_kind: Int {
-      after.limit(other, other_kind)
-        == if other == node and other_kind == kind {
-          cells
-        } else {
-          before.limit(other, other_kind)
-        }
+      after.note(other, other_kind)
+        == if other == node and other_kind == kind { room } else { before.note(other, other_kind) }
     }
   }
 }
@@ -109,10 +106,10 @@ pub spec fn is_toggled(before: Forest, after: Forest, tree: Int, node: Int) -> B
   }
 }
 
-pub spec fn are_limits_set(before: Forest, after: Forest, node: Int, cells: Int) -> Bool {
+pub spec fn are_notes_set(before: Forest, after: Forest, node: Int, room: Int) -> Bool {
   every other: Int {
     every kind in 0..kinds {
-      after.limit(other, kind) == if other == node { cells } else { before.limit(other, kind) }
+      after.note(other, kind) == if other == node { room } else { before.note(other, kind) }
     }
   }
 }
@@ -130,21 +127,21 @@ pub fn Trees.new(edit layout: Layout, trees: Size, nodes: Size) -> Trees {
   }
 }
 
-// Returns the lowest node, from `from` on, whose limit is at least `cells`.
-pub fn Trees.first_fit(self, memory: [u8], tree: Int, kind: Kind, cells: Int, from: Int) -> Int? {
+// Returns the lowest node, from `from` on, whose note is at least `room`.
+pub fn Trees.first_fit(self, memory: [u8], tree: Int, kind: Kind, room: Int, from: Int) -> Int? {
   spec forest = @forest(memory)
 
-  require cells > 0
+  require room > 0
   proved require @end <= memory.size and forest.is_valid() and 0 <= tree < @count and from >= 0
   claim if result is some(node) {
-    from <= node and forest.has(tree, node) and forest.limit(node, kind) >= min(cells, unknown)
+    from <= node and forest.has(tree, node) and forest.note(node, kind) >= min(room, unknown)
   }
 
   claim every node in from..(result else @nodes) {
-    not forest.has(tree, node) or forest.limit(node, kind) < min(cells, unknown)
+    not forest.has(tree, node) or forest.note(node, kind) < min(room, unknown)
   }
 
-  needed = min(cells, unknown)
+  needed = min(room, unknown)
   spec goal = Goal { tree, kind, needed, from }
   proof search_starts(forest, goal)
   var at = @root(memory, tree), fallback = no_link
@@ -162,7 +159,7 @@ pub fn Trees.first_fit(self, memory: [u8], tree: Int, kind: Kind, cells: Int, fr
         continue
       }
 
-      if max(@get(memory, at, limits + kind), @get(memory, higher, highest + kind)) >= needed {
+      if max(@get(memory, at, notes + kind), @get(memory, higher, highest + kind)) >= needed {
         fallback = at
       }
 
@@ -171,13 +168,13 @@ pub fn Trees.first_fit(self, memory: [u8], tree: Int, kind: Kind, cells: Int, fr
 
     proof search_goes_back(forest, goal, at, fallback)
     if fallback == no_link { return none }
-    if @get(memory, fallback, limits + kind) >= needed { return fallback - 1 }
+    if @get(memory, fallback, notes + kind) >= needed { return fallback - 1 }
     at = @get(memory, fallback, right)
     fallback = no_link
   }
 }
 
-// Returns the lowest node from `from` on, whatever its limits are.
+// Returns the lowest node from `from` on, whatever its notes are.
 pub fn Trees.first_from(self, memory: [u8], tree: Int, from: Int) -> Int? {
   spec forest = @forest(memory)
 
@@ -205,41 +202,41 @@ pub fn Trees.first_from(self, memory: [u8], tree: Int, from: Int) -> Int? {
   if lowest == no_link { none } else { lowest - 1 }
 }
 
-pub fn Trees.raise_limit(self, edit memory: [u8], node: Int, kind: Kind, cells: Int) {
+pub fn Trees.raise_note(self, edit memory: [u8], node: Int, kind: Kind, room: Int) {
   spec before = @forest(old memory)
 
   proved require @end <= memory.size and before.is_valid() and before.is_member(node)
   claim only_changed(old memory, memory, @at, @end)
-  claim is_limit_set(before, @forest(memory), node, kind, max(before.limit(node, kind), cells))
+  claim is_note_set(before, @forest(memory), node, kind, max(before.note(node, kind), room))
 
   proof is_linked_if_ordered(before)
   var at = node + 1
-  if @get(memory, at, limits + kind) >= cells { return }
-  @set(edit memory, at, limits + kind, cells)
+  if @get(memory, at, notes + kind) >= room { return }
+  @set(edit memory, at, notes + kind, room)
   spec raised = @forest(memory)
-  while at != no_link and @get(memory, at, highest + kind) < cells {
+  while at != no_link and @get(memory, at, highest + kind) < room {
     invariant differ_in_highest(raised, @forest(memory))
       and @forest(memory).is_summed_except(at, kind)
     invariant at == no_link
-      or @forest(memory).sum(at, kind) == max(@forest(memory).get(at, highest + kind), cells)
+      or @forest(memory).sum(at, kind) == max(@forest(memory).get(at, highest + kind), room)
 
-    @set(edit memory, at, highest + kind, cells)
+    @set(edit memory, at, highest + kind, room)
     at = @get(memory, at, parent)
   }
 
-  proof limit_was_set(before, @forest(memory), node, kind, cells)
+  proof note_was_set(before, @forest(memory), node, kind, room)
 }
 
-pub fn Trees.set_limit(self, edit memory: [u8], node: Int, kind: Kind, cells: Int) {
+pub fn Trees.set_note(self, edit memory: [u8], node: Int, kind: Kind, room: Int) {
   spec before = @forest(old memory)
 
   proved require @end <= memory.size and before.is_valid() and before.is_member(node)
   claim only_changed(old memory, memory, @at, @end)
-  claim is_limit_set(before, @forest(memory), node, kind, cells)
+  claim is_note_set(before, @forest(memory), node, kind, room)
 
   proof is_linked_if_ordered(before)
   var at = node + 1
-  @set(edit memory, at, limits + kind, cells)
+  @set(edit memory, at, notes + kind, room)
   spec changed = @forest(memory)
   while at != no_link {
     invariant only_changed(old memory, memory, @at, @end) and 0 <= at <= @nodes
@@ -249,26 +246,26 @@ pub fn Trees.set_limit(self, edit memory: [u8], node: Int, kind: Kind, cells: In
     at = if @update_highest(edit memory, at, kind) { @get(memory, at, parent) } else { no_link }
   }
 
-  proof limit_was_set(before, @forest(memory), node, kind, cells)
+  proof note_was_set(before, @forest(memory), node, kind, room)
 }
 
 // Makes every kind of search try a node again.
-pub fn Trees.forget_limits(self, edit memory: [u8], node: Int) {
+pub fn Trees.forget_notes(self, edit memory: [u8], node: Int) {
   spec before = @forest(old memory)
 
   proved require @end <= memory.size and before.is_valid() and before.is_member(node)
   claim only_changed(old memory, memory, @at, @end) and @forest(memory).is_valid()
   claim have_same_members(before, @forest(memory))
-    and are_limits_set(before, @forest(memory), node, unknown)
+    and are_notes_set(before, @forest(memory), node, unknown)
 
   for kind in 0..kinds {
-    invariant are_first_limits_set(before, @forest(memory), node, kind, unknown)
+    invariant are_first_notes_set(before, @forest(memory), node, kind, unknown)
 
-    @raise_limit(edit memory, node, kind, unknown)
+    @raise_note(edit memory, node, kind, unknown)
   }
 }
 
-// Adds a node whose limits are unknown.
+// Adds a node whose notes are unknown.
 pub fn Trees.insert(self, edit memory: [u8], tree: Int, node: Int) {
   spec before = @forest(old memory)
 
@@ -276,7 +273,7 @@ pub fn Trees.insert(self, edit memory: [u8], tree: Int, node: Int) {
   proved require 0 <= tree < @count and 0 <= node < @nodes
   claim only_changed(old memory, memory, @at, @end) and @forest(memory).is_valid()
   claim is_toggled(before, @forest(memory), tree, node)
-    and are_limits_set(before, @forest(memory), node, unknown)
+    and are_notes_set(before, @forest(memory), node, unknown)
 
   link = node + 1
   proof is_linked_if_ordered(before)
@@ -301,7 +298,7 @@ pub fn Trees.insert(self, edit memory: [u8], tree: Int, node: Int) {
     above = @get(memory, link, parent)
   }
 
-  @forget_limits(edit memory, node)
+  @forget_notes(edit memory, node)
 }
 
 pub fn Trees.remove(self, edit memory: [u8], tree: Int, node: Int) {
@@ -310,14 +307,14 @@ pub fn Trees.remove(self, edit memory: [u8], tree: Int, node: Int) {
   proved require @end <= memory.size and before.is_valid() and before.has(tree, node)
   claim only_changed(old memory, memory, @at, @end) and @forest(memory).is_valid()
   claim is_toggled(before, @forest(memory), tree, node)
-    and are_limits_set(before, @forest(memory), node, 0)
+    and are_notes_set(before, @forest(memory), node, 0)
 
   link = node + 1
   proof is_linked_if_ordered(before)
   for kind in 0..kinds {
-    invariant are_first_limits_set(before, @forest(memory), node, kind, 0)
+    invariant are_first_notes_set(before, @forest(memory), node, kind, 0)
 
-    @set_limit(edit memory, node, kind, 0)
+    @set_note(edit memory, node, kind, 0)
   }
 
   spec cleared = @forest(memory)
@@ -383,7 +380,7 @@ fn Trees.attach(self, edit memory: [u8], tree: Int, above: Int, side: Int, child
   if child != no_link { @set(edit memory, child, parent, above) }
 }
 
-// Returns whether the subtree's highest limit changed.
+// Returns whether the subtree's highest note changed.
 fn Trees.update_highest(self, edit memory: [u8], link: Int, kind: Kind) -> Bool {
   spec before = @forest(old memory)
 
@@ -395,7 +392,7 @@ fn Trees.update_highest(self, edit memory: [u8], link: Int, kind: Kind) -> Bool 
 
   lower = @get(memory, @get(memory, link, left), highest + kind)
   higher = @get(memory, @get(memory, link, right), highest + kind)
-  most = max(@get(memory, link, limits + kind), max(lower, higher))
+  most = max(@get(memory, link, notes + kind), max(lower, higher))
   if most == @get(memory, link, highest + kind) { return false }
   @set(edit memory, link, highest + kind, most)
   true

@@ -1,6 +1,6 @@
 type Node = Int where 0 <= it < 24
-type Limit = Int where 0 <= it <= 4
-type Step = toggle(Node) | set(Node, Kind, Limit) | raise(Node, Kind, Limit) | forget(Node)
+type Note = Int where 0 <= it <= 4
+type Step = toggle(Node) | set(Node, Kind, Note) | raise(Node, Kind, Note) | forget(Node)
 
 // Even nodes go in tree 0, and odd ones in tree 1.
 test "first_fit and first_from agree with a search of every node" (
@@ -13,7 +13,7 @@ test "first_fit and first_from agree with a search of every node" (
   nodes = List.filled_by(24, node => node)
   for node in nodes.filter(node => present[node]) {
     trees.insert(edit memory, node % 2, node)
-    for kind in 0..kinds { trees.set_limit(edit memory, node, kind, node % 5) }
+    for kind in 0..kinds { trees.set_note(edit memory, node, kind, node % 5) }
     model[node] = [node % 5; kinds]
   }
 
@@ -25,16 +25,16 @@ test "first_fit and first_from agree with a search of every node" (
       } else {
         trees.remove(edit memory, node % 2, node)
       }
-      :set(node, kind, limit) => if edit model.get(node) is some(known) {
-        trees.set_limit(edit memory, node, kind, limit)
-        known[kind] = limit
+      :set(node, kind, note) => if edit model.get(node) is some(known) {
+        trees.set_note(edit memory, node, kind, note)
+        known[kind] = note
       }
-      :raise(node, kind, limit) => if edit model.get(node) is some(known) {
-        trees.raise_limit(edit memory, node, kind, limit)
-        known[kind] = max(known[kind], limit)
+      :raise(node, kind, note) => if edit model.get(node) is some(known) {
+        trees.raise_note(edit memory, node, kind, note)
+        known[kind] = max(known[kind], note)
       }
       :forget(node) => if model.has(node) {
-        trees.forget_limits(edit memory, node)
+        trees.forget_notes(edit memory, node)
         model[node] = [unknown; kinds]
       }
     }
@@ -48,11 +48,11 @@ test "first_fit and first_from agree with a search of every node" (
   }
 
   for kind in 0..kinds {
-    for cells in [1, 3, 4, 1 << 40] {
-      fits = nodes.filter(node => model.get(node) is some(known) and known[kind] >= min(cells, 5))
+    for room in [1, 3, 4, 1 << 40] {
+      fits = nodes.filter(node => model.get(node) is some(known) and known[kind] >= min(room, 5))
       for from in 0..=24 {
         for tree in 0..2 {
-          expect trees.first_fit(memory, tree, kind, cells, from)
+          expect trees.first_fit(memory, tree, kind, room, from)
             == fits.first_where(node => node >= from and node % 2 == tree)
         }
       }

@@ -240,7 +240,7 @@ pub spec fn Usage.is_place(self, rule: Rule, start: Int, end: Int) -> Bool {
 }
 
 // No place that overlaps some cells has more than `most`.
-pub spec fn Usage.is_limited(self, rule: Rule, from: Int, to: Int, most: Int) -> Bool {
+pub spec fn Usage.is_bounded(self, rule: Rule, from: Int, to: Int, most: Int) -> Bool {
   every start in 0..to {
     every end in from + 1..@device.cell_count() + 1 {
       end - start <= most or not @is_place(rule, start, end)
@@ -248,8 +248,8 @@ pub spec fn Usage.is_limited(self, rule: Rule, from: Int, to: Int, most: Int) ->
   }
 }
 
-pub spec fn Usage.is_band_limited(self, rule: Rule, band: Int, most: Int) -> Bool {
+pub spec fn Usage.is_band_bounded(self, rule: Rule, band: Int, most: Int) -> Bool {
   opaque
 
-  @is_limited(rule, @device.band_start(band), @device.band_start(band + 1), most)
+  @is_bounded(rule, @device.band_start(band), @device.band_start(band + 1), most)
 }

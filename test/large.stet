@@ -1,5 +1,5 @@
 // No claim rules out a panic, and the other tests' devices are small. So this fills and empties
-// devices at the far ends of what Device.new takes, where a count or a limit could overflow.
+// devices at the far ends of what Device.new takes, where a count or a tree's note could overflow.
 
 import guardrows { Allocator, Device }
 import random

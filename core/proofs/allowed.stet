@@ -81,7 +81,7 @@ proof fn usable_place_is_safe(usage: Usage, request: Request, start: Int) {
 
 proof fn short_runs_meet_nothing(usage: Usage, request: Request, from: Int, to: Int, longest: Int) {
   require prices.is_sized(usage),
-    usage.is_limited(request.rule(), from, to, longest),
+    usage.is_bounded(request.rule(), from, to, longest),
     longest < request.size
   claim every start in from..to { not request.is_met(usage, start) } by {
     end = start + request.size

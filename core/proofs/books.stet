@@ -172,7 +172,7 @@ spec fn differ_in_rows(before: Ledger, after: Ledger) -> Bool {
   after.is_in_step()
     and after.usage.cells == before.usage.cells
     and after.openings == before.openings
-    and limits_follow_rows(before.holdings, after.holdings)
+    and notes_follow_rows(before.holdings, after.holdings)
 }
 
 spec fn are_toggled(before: Ledger, after: Ledger, owner: Owner, band: Int, banks: Banks) -> Bool {
@@ -209,7 +209,7 @@ proof fn toggling_catches_up(
   require given.bands == before.bands, given.holdings == before.holdings
   require are_toggled(given, after, owner, band, banks)
 
-  claim after.is_in_step() and limits_follow_rows(before.holdings, after.holdings)
+  claim after.is_in_step() and notes_follow_rows(before.holdings, after.holdings)
 
   bank_sets.sets_combine(before.holdings.slots.banks_in(owner, band), banks)
   prove is_indexed(was, before.bands, before.holdings.slots)
@@ -354,20 +354,20 @@ pub proof fn ready_books_have_trees(books: Books, memory: [u8]) {
 pub proof fn holdings_were_searched(books: Books, before: [u8], after: [u8]) {
   require books.is_ready(before), books.holdings.map(after).is_valid()
   require only_changed(before, after, books.holdings.trees.at, books.holdings.trees.end)
-  claim books.differ_in_limits(before, after)
+  claim books.differ_in_notes(before, after)
     and books.ledger(after).openings == books.ledger(before).openings
 
   other_tables_are_kept(books, before, after, books.holdings.trees.at, books.holdings.trees.end)
 }
 
-pub proof fn holding_limit_was_set(
+pub proof fn holding_note_was_set(
   books: Books,
   before: [u8],
   after: [u8],
   owner: Owner,
   band: Int,
   kind: Int,
-  cells: Int,
+  room: Int,
 ) {
   spec was = books.ledger(before)
   spec now = books.ledger(after)
@@ -375,13 +375,13 @@ pub proof fn holding_limit_was_set(
 
   require books.is_ready(before), holding != -1
   require only_changed(before, after, books.holdings.trees.at, books.holdings.trees.end)
-  require forests.is_limit_set(was.holdings.forest, now.holdings.forest, holding, kind, cells)
+  require forests.is_note_set(was.holdings.forest, now.holdings.forest, holding, kind, room)
 
-  claim books.differ_in_limits(before, after) and now.openings == was.openings
-  claim holding_table.is_limit_set(was.holdings, now.holdings, owner, band, kind, cells)
+  claim books.differ_in_notes(before, after) and now.openings == was.openings
+  claim holding_table.is_note_set(was.holdings, now.holdings, owner, band, kind, room)
 
   other_tables_are_kept(books, before, after, books.holdings.trees.at, books.holdings.trees.end)
-  holding_table.limit_was_set(was.holdings, now.holdings, owner, band, kind, cells)
+  holding_table.note_was_set(was.holdings, now.holdings, owner, band, kind, room)
   holdings_were_searched(books, before, after)
 }
 
@@ -392,7 +392,7 @@ pub proof fn openings_were_searched(books: Books, before: [u8], after: [u8]) {
   require books.is_ready(before), only_changed(before, after, books.openings.at, books.openings.end)
   require now.openings.is_valid(), forests.have_same_members(was.openings, now.openings)
 
-  claim books.differ_in_limits(before, after) and now.holdings == was.holdings
+  claim books.differ_in_notes(before, after) and now.holdings == was.holdings
 
   other_tables_are_kept(books, before, after, books.openings.at, books.openings.end)
 }
@@ -414,7 +414,7 @@ pub proof fn open_rows_are_clear(ledger: Ledger, band: Int) {
   prove ledger.bands.is_valid() and is_indexed(map, ledger.bands, ledger.holdings.slots)
 }
 
-// An owner has a holding in each band where it has a row, and a limit only there.
+// An owner has a holding in each band where it has a row, and a note only there.
 pub proof fn holding_has_rows(ledger: Ledger, owner: Owner, band: Int) {
   spec banks = ledger.holdings.slots.banks_in(owner, band)
 
@@ -427,7 +427,7 @@ pub proof fn holding_has_rows(ledger: Ledger, owner: Owner, band: Int) {
   claim banks == 0
     or (0 <= band < ledger.usage.device.rows
       and ledger.usage.owners.at(banks.trailing_zeros(), band) == owner)
-  claim banks != 0 or every kind: Int { ledger.holdings.limit(owner, band, kind) == 0 }
+  claim banks != 0 or every kind: Int { ledger.holdings.note(owner, band, kind) == 0 }
 
   holding_table.holding_is_found(ledger.holdings, owner, band)
   if banks != 0 {
@@ -457,16 +457,16 @@ proof fn owners_cells_are_in_holdings(ledger: Ledger, owner: Owner) {
   }
 }
 
-// A holding's limits can only rise while it keeps its rows.
-pub proof fn limits_are_kept(before: Ledger, after: Ledger, owner: Owner, band: Int) {
+// A holding's notes can only rise while it keeps its rows.
+pub proof fn notes_are_kept(before: Ledger, after: Ledger, owner: Owner, band: Int) {
   require before.is_consistent(), after.is_consistent(), owner != nobody
-  require limits_follow_rows(before.holdings, after.holdings)
+  require notes_follow_rows(before.holdings, after.holdings)
   require every bank in 0..64 {
     before.usage.owners.at(bank, band) != owner or after.usage.owners.at(bank, band) == owner
   }
 
   claim every kind in 0..forests.kinds {
-    after.holdings.limit(owner, band, kind) >= before.holdings.limit(owner, band, kind)
+    after.holdings.note(owner, band, kind) >= before.holdings.note(owner, band, kind)
   }
 
   holding_has_rows(before, owner, band)

@@ -86,7 +86,7 @@ pub proof fn blank_holdings_are_valid(holdings: Holdings, memory: [u8]) {
 
   claim every owner: Int {
     every band: Int {
-      every kind: Int { map.limit(owner, band, kind) == 0 }
+      every kind: Int { map.note(owner, band, kind) == 0 }
     }
   }
 
@@ -128,7 +128,7 @@ spec fn are_others_kept(before: HoldingMap, after: HoldingMap, holding: Int) -> 
     and (every other: Int { other == holding or now.banks(other) == was.banks(other) })
     and every other: Int {
       every kind in 0..kinds {
-        other == holding or after.forest.limit(other, kind) == before.forest.limit(other, kind)
+        other == holding or after.forest.note(other, kind) == before.forest.note(other, kind)
       }
     }
 }
@@ -157,7 +157,7 @@ proof fn banks_were_set(
     }
   }
 
-  require banks == 0 or every kind in 0..kinds { after.forest.limit(holding, kind) == unknown }
+  require banks == 0 or every kind in 0..kinds { after.forest.note(holding, kind) == unknown }
 
   claim are_banks_set(before, after, owner, band, banks)
 
@@ -186,7 +186,7 @@ pub proof fn holding_is_found(map: HoldingMap, owner: Int, band: Int) {
       and map.forest.is_member(holding)
       and 0 <= holding < map.slots.count)
   claim every kind: Int {
-    map.limit(owner, band, kind) == if holding == -1 { 0 } else { map.forest.limit(holding, kind) }
+    map.note(owner, band, kind) == if holding == -1 { 0 } else { map.forest.note(holding, kind) }
   }
 }
 
@@ -210,18 +210,18 @@ pub proof fn holdings_are_in_order(map: HoldingMap, owner: Int, holding: Int) {
   }
 }
 
-pub proof fn limit_was_set(
+pub proof fn note_was_set(
   before: HoldingMap,
   after: HoldingMap,
   owner: Int,
   band: Int,
   kind: Int,
-  cells: Int,
+  room: Int,
 ) {
   spec holding = before.slots.holding(owner, band)
 
   require before.is_valid(), after.slots == before.slots, holding != -1
-  require forests.is_limit_set(before.forest, after.forest, holding, kind, cells)
+  require forests.is_note_set(before.forest, after.forest, holding, kind, room)
 
-  claim after.is_valid() and is_limit_set(before, after, owner, band, kind, cells)
+  claim after.is_valid() and is_note_set(before, after, owner, band, kind, room)
 }

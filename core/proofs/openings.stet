@@ -2,13 +2,13 @@ part of openings
 
 spec fn is_known(usage: Usage, forest: Forest, start: Int, end: Int) -> Bool {
   any band in usage.device.band_of(start)..usage.device.band_of(end - 1) + 1 {
-    forest.limit(band, open_rows) >= min(end - start, unknown)
+    forest.note(band, open_rows) >= min(end - start, unknown)
   }
 }
 
 // A search has no need to look in a band, or has found nothing there.
 spec fn is_passed(usage: Usage, forest: Forest, band: Int, size: Int) -> Bool {
-  forest.limit(band, open_rows) < min(size, unknown) or usage.is_band_limited(:open, band, size - 1)
+  forest.note(band, open_rows) < min(size, unknown) or usage.is_band_bounded(:open, band, size - 1)
 }
 
 spec fn is_open_row(usage: Usage, row: Row) -> Bool {
@@ -17,12 +17,12 @@ spec fn is_open_row(usage: Usage, row: Row) -> Bool {
     and usage.allows(:open, row.bank, row.row)
 }
 
-proof fn unknown_limits_hide_nothing(usage: Usage, forest: Forest) {
-  require every band in 0..usage.device.rows { forest.limit(band, open_rows) == unknown }
+proof fn unknown_notes_hide_nothing(usage: Usage, forest: Forest) {
+  require every band in 0..usage.device.rows { forest.note(band, open_rows) == unknown }
   claim hide_nothing(usage, forest)
 
   prove every start in 0..usage.device.cell_count() {
-    forest.limit(usage.device.band_of(start), open_rows) == unknown
+    forest.note(usage.device.band_of(start), open_rows) == unknown
   }
 }
 
@@ -32,10 +32,10 @@ proof fn lowering_hides_nothing(
   after: Forest,
   band: Int,
   kind: Int,
-  limit: Int,
+  note: Int,
 ) {
-  require hide_nothing(usage, before), forests.is_limit_set(before, after, band, kind, limit)
-  require kind != open_rows or limit == unknown or usage.is_band_limited(:open, band, limit)
+  require hide_nothing(usage, before), forests.is_note_set(before, after, band, kind, note)
+  require kind != open_rows or note == unknown or usage.is_band_bounded(:open, band, note)
   claim hide_nothing(usage, after)
 }
 
@@ -136,7 +136,7 @@ pub proof fn releasing_hides_nothing(
       usages.far_places_are_kept(before, after, owner, block, :open, start, end)
       prove is_known(before, was, start, end)
     } else {
-      prove now.limit(max(device.band_of(start), low), open_rows) >= unknown
+      prove now.note(max(device.band_of(start), low), open_rows) >= unknown
     }
   }
 }

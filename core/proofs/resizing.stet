@@ -235,7 +235,7 @@ proof fn growth_is_in_cells(heap: Allocator, tenant: Int, block: Span, end: Int)
   }
 }
 
-// Only the trees' limits have changed.
+// Only the trees' notes have changed.
 spec fn is_searched(before: Allocator, after: Allocator) -> Bool {
   has_same_setup(before, after)
     and after.usage() == before.usage()

@@ -80,7 +80,7 @@ proof fn last_run_is_measured(
 ) {
   require have_ended(usage, rule, from, done, most), first <= done <= to
   require not usage.is_usable(rule, first - 1), first == to or not usage.is_usable(rule, to)
-  claim usage.is_limited(rule, from, to, max(most, to - first))
+  claim usage.is_bounded(rule, from, to, max(most, to - first))
 }
 
 // A place in the run that leads into a range is part of a longer one that touches the range.
@@ -92,9 +92,9 @@ proof fn first_run_is_measured(
   to: Int,
   most: Int,
 ) {
-  require usage.is_limited(rule, from, to, most), first <= from < to
+  require usage.is_bounded(rule, from, to, most), first <= from < to
   require first == from or every cell in first..from + 1 { usage.is_usable(rule, cell) }
-  claim usage.is_limited(rule, first, to, most)
+  claim usage.is_bounded(rule, first, to, most)
 
   prove every start in 0..to {
     every end in first + 1..from + 1 { end - start <= most or not usage.is_place(rule, start, end) }
@@ -103,9 +103,9 @@ proof fn first_run_is_measured(
   }
 }
 
-proof fn empty_band_is_limited(usage: Usage, rule: Rule, from: Int, to: Int) {
+proof fn empty_band_is_bounded(usage: Usage, rule: Rule, from: Int, to: Int) {
   require from < to, every cell in from..to { not usage.is_usable(rule, cell) }
-  claim usage.is_limited(rule, from, to, 0)
+  claim usage.is_bounded(rule, from, to, 0)
 
   prove every start in 0..to {
     every end in from + 1..usage.device.cell_count() + 1 { not usage.is_place(rule, start, end) }

@@ -1,7 +1,7 @@
 part of trees
 
 // What a valid forest is. It's *ordered* if its links fit some Shape, and *summed* if each node has
-// the highest limits of its subtree.
+// the highest notes of its subtree.
 
 spec fn Forest.root(self, tree: Int) -> Int {
   opaque
@@ -116,7 +116,7 @@ spec fn Forest.is_ordered(self) -> Bool {
 spec fn Forest.sum(self, link: Int, kind: Int) -> Int {
   lower = @get(@get(link, left), highest + kind)
   higher = @get(@get(link, right), highest + kind)
-  max(@get(link, limits + kind), max(lower, higher))
+  max(@get(link, notes + kind), max(lower, higher))
 }
 
 spec fn Forest.is_summed_at(self, link: Int, kind: Int) -> Bool {
@@ -298,7 +298,7 @@ pub proof fn blank_forest_is_valid(trees: Trees, memory: [u8]) {
   }
 
   claim every node: Int {
-    every kind: Int { forest.limit(node, kind) == 0 }
+    every kind: Int { forest.note(node, kind) == 0 }
   }
 
   prove every tree in 0..trees.count { forest.root(tree) == 0 }
@@ -323,7 +323,7 @@ pub proof fn same_bytes_same_forest(trees: Trees, before: [u8], after: [u8]) {
   claim trees.forest(after) == trees.forest(before)
 }
 
-// Changing limits.
+// Changing notes.
 
 spec fn have_same_roots(before: Forest, after: Forest) -> Bool {
   after.trees == before.trees
@@ -350,32 +350,32 @@ spec fn differ_in_highest(before: Forest, after: Forest) -> Bool {
   }
 }
 
-spec fn are_first_limits_set(
+spec fn are_first_notes_set(
   before: Forest,
   after: Forest,
   node: Int,
   count: Int,
-  cells: Int,
+  room: Int,
 ) -> Bool {
   after.is_valid() and have_same_members(before, after) and every other: Int {
     every kind in 0..kinds {
-      after.limit(other, kind)
-        == if other == node and kind < count { cells } else { before.limit(other, kind) }
+      after.note(other, kind)
+        == if other == node and kind < count { room } else { before.note(other, kind) }
     }
   }
 }
 
-proof fn limit_was_set(before: Forest, after: Forest, node: Int, kind: Int, cells: Int) {
+proof fn note_was_set(before: Forest, after: Forest, node: Int, kind: Int, room: Int) {
   require before.is_valid(), 0 <= node < before.nodes, before.is_member(node), 0 <= kind < kinds
   require after.is_summed(), have_same_roots(before, after)
   require every link in 0..before.nodes + 1 {
     every field in 0..highest {
       after.get(link, field)
-        == if link == node + 1 and field == limits + kind { cells } else { before.get(link, field) }
+        == if link == node + 1 and field == notes + kind { room } else { before.get(link, field) }
     }
   }
 
-  claim is_limit_set(before, after, node, kind, cells)
+  claim is_note_set(before, after, node, kind, room)
 
   prove every shape: Shape {
     if before.fits(shape) { after.is_ordered() and have_same_members(before, after) }
@@ -416,14 +416,14 @@ spec fn is_attached(
     }
 }
 
-spec fn have_same_limits(before: Forest, after: Forest) -> Bool {
+spec fn have_same_notes(before: Forest, after: Forest) -> Bool {
   every node: Int {
-    every kind in 0..kinds { after.limit(node, kind) == before.limit(node, kind) }
+    every kind in 0..kinds { after.note(node, kind) == before.note(node, kind) }
   }
 }
 
 spec fn is_rearranged(before: Forest, after: Forest) -> Bool {
-  after.is_valid() and have_same_members(before, after) and have_same_limits(before, after)
+  after.is_valid() and have_same_members(before, after) and have_same_notes(before, after)
 }
 
 // The place of the subtree that's under a node, on the side that has some link.
@@ -479,7 +479,7 @@ proof fn leaf_was_added(before: Forest, after: Forest, tree: Int, link: Int, abo
   require is_attached(before, after, tree, above, if link < above { left } else { right }, link)
   claim after.is_valid()
     and is_toggled(before, after, tree, link - 1)
-    and have_same_limits(before, after)
+    and have_same_notes(before, after)
   claim after.get(link, parent) == above
 
   is_linked_if_ordered(before)
@@ -570,11 +570,11 @@ spec fn is_detached(before: Forest, after: Forest, tree: Int, link: Int) -> Bool
 proof fn leaf_was_removed(before: Forest, after: Forest, tree: Int, link: Int) {
   require before.is_valid(), 1 <= link <= before.nodes, before.has(tree, link - 1)
   require before.get(link, left) == no_link, before.get(link, right) == no_link
-  require every kind in 0..kinds { before.limit(link - 1, kind) == 0 }
+  require every kind in 0..kinds { before.note(link - 1, kind) == 0 }
   require is_detached(before, after, tree, link)
   claim after.is_valid()
     and is_toggled(before, after, tree, link - 1)
-    and have_same_limits(before, after)
+    and have_same_notes(before, after)
 
   is_linked_if_ordered(before)
 
@@ -635,7 +635,7 @@ spec fn is_rotated(before: Forest, after: Forest, tree: Int, link: Int) -> Bool 
     }
 }
 
-// Only the two nodes that swapped have new highest limits, which are right for the first few kinds.
+// Only the two nodes that swapped have new highest notes, which are right for the first few kinds.
 spec fn are_resummed(before: Forest, after: Forest, link: Int, above: Int, count: Int) -> Bool {
   (every kind in 0..count {
     after.is_summed_at(link, kind) and after.is_summed_at(above, kind)
@@ -764,7 +764,7 @@ proof fn rotation_keeps_forest(before: Forest, after: Forest, tree: Int, link: I
     rotation_keeps_sum(before, after, tree, link, other, kind)
   }
 
-  prove have_same_limits(before, after)
+  prove have_same_notes(before, after)
 }
 
 proof fn rotation_keeps_sum(
@@ -794,7 +794,7 @@ proof fn rotation_keeps_sum(
 spec data Goal { tree: Int, kind: Int, needed: Int, from: Int }
 
 spec fn Forest.meets(self, goal: Goal, link: Int) -> Bool {
-  @has(goal.tree, link - 1) and @limit(link - 1, goal.kind) >= goal.needed
+  @has(goal.tree, link - 1) and @note(link - 1, goal.kind) >= goal.needed
 }
 
 // The link of the lowest node, from some node on, that meets a goal.
@@ -805,7 +805,7 @@ spec fn Forest.lowest_fit(self, goal: Goal, from: Int) -> Int {
   decreases max(@nodes - from, 0)
   claim result == no_link or (from < result <= @nodes and @meets(goal, result))
   claim every node in from..(if result == no_link { @nodes } else { result - 1 }) {
-    not @has(goal.tree, node) or @limit(node, goal.kind) < goal.needed
+    not @has(goal.tree, node) or @note(node, goal.kind) < goal.needed
   }
 
   if from >= @nodes { return no_link }
@@ -845,7 +845,7 @@ spec fn Forest.is_searchable(self, goal: Goal) -> Bool {
     and goal.from >= 0
 }
 
-// A subtree's highest limit says whether any node in it has enough.
+// A subtree's highest note says whether any node in it has enough.
 proof fn highest_is_exact(
   forest: Forest,
   shape: Shape,
@@ -862,7 +862,7 @@ proof fn highest_is_exact(
   decreases place.high - place.low
   claim (forest.get(at, highest + goal.kind) >= goal.needed)
     == any link in place.low + 1..place.high {
-      shape.of(link).tree == place.tree and forest.get(link, limits + goal.kind) >= goal.needed
+      shape.of(link).tree == place.tree and forest.get(link, notes + goal.kind) >= goal.needed
     }
 
   if at != no_link {
@@ -878,10 +878,9 @@ proof fn wanted_is_lowest(forest: Forest, shape: Shape, goal: Goal) {
   require forest.is_searchable(goal), forest.fits(shape)
 
   claim wanted == no_link
-    or (shape.of(wanted).tree == goal.tree
-      and forest.get(wanted, limits + goal.kind) >= goal.needed)
+    or (shape.of(wanted).tree == goal.tree and forest.get(wanted, notes + goal.kind) >= goal.needed)
   claim every link in goal.from + 1..forest.nodes + 1 {
-    if shape.of(link).tree == goal.tree and forest.get(link, limits + goal.kind) >= goal.needed {
+    if shape.of(link).tree == goal.tree and forest.get(link, notes + goal.kind) >= goal.needed {
       no_link < wanted <= link
     }
   }
@@ -897,7 +896,7 @@ proof fn search_starts(forest: Forest, goal: Goal) {
 proof fn search_goes_down(forest: Forest, goal: Goal, at: Int, fallback: Int) {
   spec higher = forest.get(at, right)
   spec has_fit =
-    max(forest.get(at, limits + goal.kind), forest.get(higher, highest + goal.kind)) >= goal.needed
+    max(forest.get(at, notes + goal.kind), forest.get(higher, highest + goal.kind)) >= goal.needed
   spec next = if at <= goal.from { higher } else { forest.get(at, left) }
   spec next_fallback = if at > goal.from and has_fit { at } else { fallback }
 
@@ -917,7 +916,7 @@ proof fn search_goes_down(forest: Forest, goal: Goal, at: Int, fallback: Int) {
 }
 
 proof fn search_goes_back(forest: Forest, goal: Goal, at: Int, fallback: Int) {
-  spec is_found = fallback == no_link or forest.get(fallback, limits + goal.kind) >= goal.needed
+  spec is_found = fallback == no_link or forest.get(fallback, notes + goal.kind) >= goal.needed
   spec higher = forest.get(fallback, right)
 
   require forest.is_searchable(goal), forest.is_on_course(goal, at, fallback)
