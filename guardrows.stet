@@ -18,6 +18,7 @@ import ./core/device as mapping
 import ./core/layout { Layout }
 import ./core/openings
 import ./core/owners { Owner, nobody }
+import ./core/places
 import ./core/prices
 import ./core/proofs/counting
 import ./core/search
@@ -294,7 +295,7 @@ pub fn Allocator.resize(edit self, tenant: Int, offset: Int, size: Int) -> Int f
   // Free cells aren't enough to grow into. They're held to the same rules as a new block's.
   extra = Span { start: block.end, end }
   proof growth_is_in_cells(before, tenant, block, end)
-  is_safe = search.is_safe_place(@books, @tables(), owner, extra)
+  is_safe = places.is_place(@books, @tables(), owner, extra, :safe_rows)
   is_allowed = is_safe and allowed.limit_allows(@books, @tables(), owner, extra)
   can_stay = is_allowed and not @would_skip_own_rows(owner, block, end)
   prove can_stay == stays and is_safe == is_safe_to_stay
@@ -328,7 +329,7 @@ fn Allocator.would_skip_own_rows(edit self, owner: Owner, block: Span, end: Int)
   claim result == skips_own_rows((old self).usage(), owner, block, end)
 
   proof totals_are_exact(self, owner)
-  not search.is_own_place(@books, @tables(), owner, Span { start: block.end, end })
+  not places.is_place(@books, @tables(), owner, Span { start: block.end, end }, :own_rows)
     and search.has_own_place(@books, edit @memory[..@bookkeeping_bytes], owner, end - block.start)
 }
 

@@ -15,9 +15,10 @@ import ./cells { Span }
 import ./device as mapping { Device }
 import ./openings
 import ./owners { Owner, nobody }
+import ./places { is_growth, safe, safe_banks }
 import ./prices { Budget, Shapes, affordable_banks, first_affordable, is_affordable, price }
 import ./runs { run_start, scan_band }
-import ./search { is_searchable, safe, safe_banks }
+import ./search { is_searchable }
 import ./stripes { Banks }
 import ./usage { Rule, Usage }
 
@@ -138,7 +139,7 @@ fn find_in_scope(
     invariant shapes.are_known(usage, request.size)
     invariant books.is_valid(memory) and from >= 0 and request.is_tried(usage, scope, from)
     invariant every start in from..growth {
-      not search.is_growth(usage, request.owner, start, start + request.size)
+      not is_growth(usage, request.owner, start, start + request.size)
     }
 
     invariant every start in from..open { not usage.is_place(:open, start, start + request.size) }

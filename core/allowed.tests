@@ -43,24 +43,25 @@ test "a place is found as soon as the limit allows any" {
   (books, filled) = any_books(edit rng)
   var memory = copy filled
   size = 1 + rng.below(200 >> rng.below(7))
-  places = safe_places(books, memory, size)
-  if places.is_empty() { return }
+  candidates = safe_places(books, memory, size)
+  if candidates.is_empty() { return }
 
-  in_own_rows = places.first_where(place => search.is_own_place(books, memory, owner, place))
-  preferred = in_own_rows?.start else places[rng.below(places.size)].start
+  in_own_rows =
+    candidates.first_where(place => places.is_place(books, memory, owner, place, :own_rows))
+  preferred = in_own_rows?.start else candidates[rng.below(candidates.size)].start
   footprint = books.accounts.total(memory, owner, :footprint)
   var rows = 0
   loop {
     books.accounts.set_limit(edit memory, owner, (footprint + rows) * books.device.row_bytes)
     budget = Budget { owner, rows }
     start = choose_place(books, edit memory, owner, preferred, size) else {
-      expect not places.any(place => is_affordable(books, memory, budget, place))
+      expect not candidates.any(place => is_affordable(books, memory, budget, place))
       rows += 1
       continue
     }
 
     place = Span { start, end: start + size }
-    expect places.has(place) and is_affordable(books, memory, budget, place)
+    expect candidates.has(place) and is_affordable(books, memory, budget, place)
     return
   }
 }
@@ -72,13 +73,13 @@ test "each scope gives its lowest allowed place, whatever earlier searches have 
   for _ in 0..6 {
     request = Request { owner, size: 1 + rng.below(200 >> rng.below(5)), rows: rng.below(40) }
     if search.has_own_place(books, edit memory, owner, request.size) { continue }
-    places = safe_places(books, memory, request.size)
+    candidates = safe_places(books, memory, request.size)
       .filter(place => is_affordable(books, memory, request.budget(), place))
     var shapes = Shapes { size: request.size }
     expect find_in_scope(books, edit memory, request, :near_holdings, edit shapes)
-      == places.first_where(place => is_near_a_holding(books, memory, place))?.start
+      == candidates.first_where(place => is_near_a_holding(books, memory, place))?.start
     expect find_in_scope(books, edit memory, request, :anywhere, edit shapes)
-      == places.first()?.start
+      == candidates.first()?.start
   }
 }
 
