@@ -194,7 +194,7 @@ test "a block goes where it would with no limit, whenever that's allowed" {
     owner = try heap.owner_for(tenant)
     var tables = copy heap.tables()
     start = search.find_place(heap.books, edit tables, owner, cells) else continue
-    search.add_block(heap.books, edit tables, owner, Span { start, end: start + cells })
+    blocks.add(heap.books, edit tables, owner, Span { start, end: start + cells })
     needed = heap.books.accounts.total(tables, owner, :footprint) * row_bytes
     heap.set_limit(tenant, if needed == heap.account(tenant).footprint { 0 } else { needed })
     expect heap.allocate(tenant, cells * cell_bytes) == start * cell_bytes

@@ -13,12 +13,13 @@ part proofs/allowed
 import ./books as bookkeeping { Books, Ledger, ready_books_have_trees }
 import ./cells { Span }
 import ./device as mapping { Device }
+import ./notes { is_searchable }
 import ./openings
 import ./owners { Owner, nobody }
 import ./places { is_growth, safe, safe_banks }
 import ./prices { Budget, Shapes, affordable_banks, first_affordable, is_affordable, price }
 import ./runs { run_start, scan_band }
-import ./search { is_searchable }
+import ./search
 import ./stripes { Banks }
 import ./usage { Rule, Usage }
 

@@ -3,6 +3,8 @@
 // the same one on a copy in which every note has been forgotten.
 
 import random
+import ./blocks
+import ./cells { Span }
 import ./helpers { cell_in, empty_books, four_banks, whole_row }
 
 fn without_notes(books: Books, take memory: List<u8>) -> List<u8> {
@@ -68,7 +70,7 @@ test "a release is noticed by a holding at any distance from it" {
         books.add_block(edit memory, 3, leaver)
         expect find_place(books, edit memory, 1, 1 << 20) is none
 
-        remove_block(books, edit memory, 3, leaver)
+        blocks.remove(books, edit memory, 3, leaver)
         expect_largest_is_found(books, edit memory, 1, :nearby)
       }
     }
@@ -110,18 +112,18 @@ test "remembered notes never change which place is found" {
   bands = each(24, 160)
   device = Device.striped(4, bands, 1024, 64 << rng.below(5))
   (books, empty) = empty_books(device, distance: rng.below(4), owners: 4)
-  var memory = copy empty, blocks = List<(Owner, Span)>()
+  var memory = copy empty, held = List<(Owner, Span)>()
   for _ in 0..200 {
-    if not blocks.is_empty() and rng.chance(0.45) {
-      (owner, block) = blocks.swap_remove(rng.below(blocks.size))
-      remove_block(books, edit memory, owner, block)
+    if not held.is_empty() and rng.chance(0.45) {
+      (owner, block) = held.swap_remove(rng.below(held.size))
+      blocks.remove(books, edit memory, owner, block)
     } else {
       owner = u32(rng.between(1, 3))
       size = 1 + rng.below(max((bands * 20) >> rng.below(9), 1))
       start = find_place(books, edit memory, owner, size) else continue
       block = Span { start, end: start + size }
       books.add_block(edit memory, owner, block)
-      blocks.push((owner, block))
+      held.push((owner, block))
     }
 
     expect_largest_is_found(books, edit memory, u32(rng.between(1, 3)), Reach.all[rng.below(4)])

@@ -89,7 +89,7 @@ proof fn regrouping_keeps_tables(books: Books, was: [u8], now: [u8], owner: Owne
   }
 
   bookkeeping.ready_books_have_trees(books, was)
-  search.regrouping_hides_nothing(books, was, now, owner, cell)
+  blocks.regrouping_hides_nothing(books, was, now, owner, cell)
   usages.block_has_one_owner(before.usage, bookkeeper, 0, books.end / cell_bytes)
   prove cell > books.end / cell_bytes
 }
