@@ -53,15 +53,15 @@ test "a place is found as soon as the limit allows any" {
   var rows = 0
   loop {
     books.accounts.set_limit(edit memory, owner, (footprint + rows) * books.device.row_bytes)
-    budget = Budget { owner, rows }
+    request = Request { owner, size, rows }
     start = choose_place(books, edit memory, owner, preferred, size) else {
-      expect not candidates.any(place => is_affordable(books, memory, budget, place))
+      expect not candidates.any(place => is_affordable(books, memory, request, place.start))
       rows += 1
       continue
     }
 
     place = Span { start, end: start + size }
-    expect candidates.has(place) and is_affordable(books, memory, budget, place)
+    expect candidates.has(place) and is_affordable(books, memory, request, start)
     return
   }
 }
@@ -74,12 +74,11 @@ test "each scope gives its lowest allowed place, whatever earlier searches have 
     request = Request { owner, size: 1 + rng.below(200 >> rng.below(5)), rows: rng.below(40) }
     if search.has_own_place(books, edit memory, owner, request.size) { continue }
     candidates = safe_places(books, memory, request.size)
-      .filter(place => is_affordable(books, memory, request.budget(), place))
-    var shapes = Shapes { size: request.size }
-    expect find_in_scope(books, edit memory, request, :near_holdings, edit shapes)
+      .filter(place => is_affordable(books, memory, request, place.start))
+    var quote = Quote { request }
+    expect find_in_scope(books, edit memory, edit quote, :near_holdings)
       == candidates.first_where(place => is_near_a_holding(books, memory, place))?.start
-    expect find_in_scope(books, edit memory, request, :anywhere, edit shapes)
-      == candidates.first()?.start
+    expect find_in_scope(books, edit memory, edit quote, :anywhere) == candidates.first()?.start
   }
 }
 

@@ -16,7 +16,7 @@ fn scattered_books(edit rng: Rng) -> (Books, List<u8>) {
   (books, memory)
 }
 
-test "a place is affordable just when a block there would keep to the budget" {
+test "a place is affordable just when a block there would add no more than the rows requested" {
   var rng = random.new(each(0..60))
   (books, before) = scattered_books(edit rng)
   for _ in 0..20 {
@@ -30,8 +30,10 @@ test "a place is affordable just when a block there would keep to the budget" {
     var after = copy before
     books.add_block(edit after, 1, place)
     rows = books.accounts.total(after, 1, :footprint) - books.accounts.total(before, 1, :footprint)
-    expect is_affordable(books, before, Budget { owner: 1, rows }, place)
-    expect rows == 0 or not is_affordable(books, before, Budget { owner: 1, rows: rows - 1 }, place)
+    request = Request { owner: 1, size, rows }
+    expect is_affordable(books, before, request, start)
+    expect rows == 0
+      or not is_affordable(books, before, Request { ..request, rows: rows - 1 }, start)
   }
 }
 
@@ -39,13 +41,12 @@ test "first_affordable agrees with trying every start" {
   var rng = random.new(each(0..120))
   (books, memory) = scattered_books(edit rng)
   size = 1 + rng.below(books.cells.count >> rng.between(2, 8))
-  budget = Budget { owner: 1, rows: rng.below(1 << rng.below(7)) }
+  request = Request { owner: 1, size, rows: rng.below(1 << rng.below(7)) }
   starts = Span { start: rng.below(books.cells.count - size), end: books.cells.count - size + 1 }
-  expected = List.filled_by(starts.size(), i => starts.start + i).first_where(start => {
-    is_affordable(books, memory, budget, Span { start, end: start + size })
-  })
-
-  found = first_affordable(books, memory, budget, starts, size)
+  expected = List
+    .filled_by(starts.size(), i => starts.start + i)
+    .first_where(start => is_affordable(books, memory, request, start))
+  found = first_affordable(books, memory, request, starts)
   expect if expected is some(start) { found == start } else { found >= starts.end }
 }
 
