@@ -10,14 +10,15 @@
 
 part proofs/allowed
 
-import ./books as bookkeeping { Books, Ledger, ready_books_have_trees }
+import ./bands { BandRange }
+import ./books as bookkeeping { Books, Ledger }
 import ./cells { Span }
-import ./device as mapping { Device }
+import ./device as mapping
 import ./notes { is_searchable }
 import ./openings
 import ./owners { Owner, nobody }
 import ./places { is_growth, safe, safe_banks }
-import ./prices { Quote, Request, affordable_banks, first_affordable, is_affordable, price }
+import ./prices { Quote, Request, affordable_banks, is_affordable, price, skip_to_affordable }
 import ./runs { run_start, scan_band }
 import ./search
 import ./stripes { Banks }
@@ -63,15 +64,14 @@ pub fn choose_place(
   claim result is not none
     or every start in 0..books.cells.count { not is_allowed(ledger, owner, start, start + size) }
 
-  rows = prices.spare_rows(books, memory, owner) else return preferred
-  request = Request { owner, size, rows }
   place = Span { start: preferred, end: preferred + size }
-  if is_affordable(books, memory, request, preferred) { return preferred }
+  if limit_allows(books, memory, owner, place) { return preferred }
   proof if ledger.usage.is_place(:own(owner), place.start, place.end) {
     prices.own_rows_are_free(ledger.usage, owner, place.start, place.end)
   }
 
-  find_place(books, edit memory, request)
+  rows = prices.spare_rows(books, memory, owner) else panic("only a limit rules out a place")
+  find_allowed(books, edit memory, Request { owner, size, rows })
 }
 
 // Whether an owner's limit lets it have some cells as well.
@@ -84,7 +84,8 @@ pub fn limit_allows(books: Books, memory: [u8], owner: Owner, span: Span) -> Boo
   is_affordable(books, memory, Request { owner, size: span.size(), rows }, span.start)
 }
 
-fn find_place(books: Books, edit memory: [u8], request: Request) -> Int? {
+// Tries the places near the owner's rows, then those at the ends of the device, and then the rest.
+fn find_allowed(books: Books, edit memory: [u8], request: Request) -> Int? {
   spec usage = books.ledger(old memory).usage
 
   proved require may_search(books, memory, request)
@@ -145,7 +146,7 @@ fn find_in_scope(books: Books, edit memory: [u8], edit quote: Quote, scope: Scop
     roomy = Span { ..starts, start: min(growth, open) }
     prove is_unmet(usage, request, starts.start, roomy.start)
     from = max(roomy.start, roomy.end)
-    if roomy.size() <= 0 or are_too_dear(books, memory, edit quote, roomy) { continue }
+    if roomy.size() <= 0 or is_stretch_too_dear(books, memory, edit quote, roomy) { continue }
     if find_among(books, memory, request, roomy) is some(start) { return start }
   }
 
@@ -154,7 +155,7 @@ fn find_in_scope(books: Books, edit memory: [u8], edit quote: Quote, scope: Scop
 
 // Whether the cheapest shape would be too dear at some starts, even if it shared all the rows that
 // it could. That settles a lone row's surroundings without pricing each place there.
-fn are_too_dear(books: Books, memory: [u8], edit quote: Quote, starts: Span) -> Bool {
+fn is_stretch_too_dear(books: Books, memory: [u8], edit quote: Quote, starts: Span) -> Bool {
   spec usage = books.ledger(memory).usage
 
   proved require may_ask(books, memory, quote.request) and quote.is_right(usage)
@@ -167,9 +168,8 @@ fn are_too_dear(books: Books, memory: [u8], edit quote: Quote, starts: Span) -> 
   quote.is_too_dear(books, memory, saved)
 }
 
-// Returns the next few starts in a scope, from a cell on. A stretch takes in all the holdings that
-// are close together, since looking for room costs as much as reading the bands that a place and
-// its guards would cover.
+// Returns the next few starts in a scope, from a cell on. A stretch is several bands wide, since
+// looking for room costs as much as reading the bands that a place and its guards would cover.
 fn next_stretch(books: Books, memory: [u8], request: Request, scope: Scope, from: Int) -> Span? {
   spec usage = books.ledger(memory).usage
 
@@ -185,31 +185,40 @@ fn next_stretch(books: Books, memory: [u8], request: Request, scope: Scope, from
   if from > books.cells.count - request.size { return none }
   reach = 2 * books.bands.distance
   width = 2 * reach + books.cells.band_of(request.size - 1)
-  var first = books.cells.band_of(from), last = first + width
-  if scope is :near_holdings {
-    prove books.ledger(memory).holdings.is_valid()
-    lowest = books.holdings.next_band(memory, request.owner, max(first - reach, 0))
-    proof skipped_bands_are_empty(
-      books.ledger(memory),
-      request.owner,
-      max(first - reach, 0),
-      lowest else books.bands.count,
-    )
-    first = try lowest
-    last = first
-    while books.holdings.next_band(memory, request.owner, last + 1) is some(band)
-        and band <= first + width {
-      invariant 0 <= last < books.bands.count
-
-      last = band
-    }
+  band = books.cells.band_of(from)
+  bands = match scope {
+    :anywhere => BandRange { first: band, last: band + width }
+    :near_holdings => try next_holdings(books, memory, request.owner, max(band - reach, 0), width)
   }
 
   // The prover is slow to see that the stretch starts in the device.
-  proof mapping.bands_have_their_sizes(books.device, first - reach, books.device.rows)
-  prove books.device.band_start(first - reach) <= books.cells.count
-  starts = starts_touching(books, first - reach, last + reach + 1, request.size)
+  proof mapping.bands_have_their_sizes(books.device, bands.first - reach, books.device.rows)
+  prove books.device.band_start(bands.first - reach) <= books.cells.count
+  starts = starts_touching(books, bands.first - reach, bands.last + reach + 1, request.size)
   Span { ..starts, start: max(starts.start, from) }
+}
+
+// Returns the bands from an owner's next holding to its last one within `width` bands of that.
+fn next_holdings(books: Books, memory: [u8], owner: Owner, from: Int, width: Int) -> BandRange? {
+  spec ledger = books.ledger(memory)
+
+  proved require books.is_valid(memory) and nobody < owner < books.accounts.count
+  proved require 0 <= from <= books.bands.count
+  claim if result is some(bands) { from <= bands.first <= bands.last < books.bands.count }
+  claim has_no_rows(ledger.usage, owner, from, result?.first else books.bands.count)
+
+  prove ledger.holdings.is_valid()
+  lowest = books.holdings.next_band(memory, owner, from)
+  proof skipped_bands_are_empty(ledger, owner, from, lowest else books.bands.count)
+  first = try lowest
+  var last = first
+  while books.holdings.next_band(memory, owner, last + 1) is some(band) and band <= first + width {
+    invariant first <= last < books.bands.count
+
+    last = band
+  }
+
+  BandRange { first, last }
 }
 
 fn find_in_bands(books: Books, memory: [u8], request: Request, first: Int, end: Int) -> Int? {
@@ -231,7 +240,7 @@ fn starts_touching(books: Books, first: Int, end: Int, size: Int) -> Span {
 }
 
 // Returns the lowest of some starts that has an allowed place. Most bands are passed over by a scan
-// for room in usable rows.
+// for room in the rows that are allowed by themselves.
 fn find_among(books: Books, memory: [u8], request: Request, starts: Span) -> Int? {
   spec usage = books.ledger(memory).usage
 
@@ -249,7 +258,7 @@ fn find_among(books: Books, memory: [u8], request: Request, starts: Span) -> Int
       memory,
       band,
       request.size,
-      at => usable(books, memory, request, at),
+      at => allowed_banks(books, memory, request, at),
       proof_only(rule_of(request)),
     ) {
       :too_short(found) => {
@@ -263,8 +272,13 @@ fn find_among(books: Books, memory: [u8], request: Request, starts: Span) -> Int
         }
 
         end = min(books.cells.of_band(band).end, starts.end)
-        start = first_allowed(books, memory, request, Span { start, end })
-        if start < end { return start }
+        while start < end {
+          invariant start >= starts.start and is_unmet(usage, request, starts.start, start)
+
+          next = skip_ruled_out(books, memory, request, Span { start, end })
+          if next == start { return start }
+          start = next
+        }
       }
     }
   }
@@ -273,7 +287,7 @@ fn find_among(books: Books, memory: [u8], request: Request, starts: Span) -> Int
 }
 
 // Returns the banks whose row in a band is safe, and affordable by itself.
-fn usable(books: Books, memory: [u8], request: Request, band: Int) -> Banks {
+fn allowed_banks(books: Books, memory: [u8], request: Request, band: Int) -> Banks {
   claim if may_ask(books, memory, request) and 0 <= band < books.device.rows {
     books.ledger(memory).usage.allows_just(rule_of(request), result, band)
   }
@@ -282,33 +296,24 @@ fn usable(books: Books, memory: [u8], request: Request, band: Int) -> Banks {
   affordable_banks(books, memory, request, band, clear)
 }
 
-// Returns the lowest of some starts that has an allowed place. If there's none, it returns a higher
-// start, with none below that either. The two tests take turns, and each skips what it rules out.
-fn first_allowed(books: Books, memory: [u8], request: Request, starts: Span) -> Int {
+// Returns the next start that might have an allowed place, even past the end of `starts`. It skips
+// some that are unsafe, and then those that are too dear. If it skips none, the first is allowed.
+fn skip_ruled_out(books: Books, memory: [u8], request: Request, starts: Span) -> Int {
   spec usage = books.ledger(memory).usage
 
   proved require may_ask(books, memory, request) and may_start(books, request, starts)
+  proved require starts.start < starts.end
   claim result >= starts.start and is_unmet(usage, request, starts.start, result)
-  claim result >= starts.end or is_met(usage, request, result)
+  claim result > starts.start or is_met(usage, request, result)
 
-  size = request.size
-  var start = starts.start
-  while start < starts.end {
-    invariant start >= starts.start and is_unmet(usage, request, starts.start, start)
-
-    safe_from = run_start(
-      books,
-      memory,
-      start + size,
-      size,
-      at => safe_banks(books, memory, request.owner, at),
-      proof_only(safe(request.owner)),
-    )
-    prove is_unmet(usage, request, start, safe_from)
-    next = first_affordable(books, memory, request, Span { ..starts, start: safe_from })
-    if next == start { break }
-    start = next
-  }
-
-  start
+  safe_from = run_start(
+    books,
+    memory,
+    starts.start + request.size,
+    request.size,
+    at => safe_banks(books, memory, request.owner, at),
+    proof_only(safe(request.owner)),
+  )
+  prove is_unmet(usage, request, starts.start, safe_from)
+  skip_to_affordable(books, memory, request, Span { ..starts, start: safe_from })
 }

@@ -224,7 +224,7 @@ fn is_any_shape_affordable(books: Books, memory: [u8], rows: Int, size: Int) -> 
   band = books.cells.of_band(0)
   end = books.cells.count - size + 1
   starts = Span { start: 0, end: min(band.end, end) }
-  if first_affordable(books, memory, request, starts) < starts.end { return true }
+  if skip_to_affordable(books, memory, request, starts) < starts.end { return true }
 
   // Where a long place has every bank, it only matters where in a band it starts.
   if size > 2 * band.end and books.cells.banks_under(band, 0) == books.cells.stripes.all_banks {
@@ -241,7 +241,7 @@ fn is_any_shape_affordable(books: Books, memory: [u8], rows: Int, size: Int) -> 
       and are_too_dear(usage, rows, size, min(boundary, books.cells.count))
 
     crossing = Span { start: max(boundary - size + 1, 0), end: min(boundary, end) }
-    if first_affordable(books, memory, request, crossing) < crossing.end { return true }
+    if skip_to_affordable(books, memory, request, crossing) < crossing.end { return true }
     proof halves_are_alike(usage, rows, size, boundary)
     boundary *= 2
   }
@@ -249,9 +249,9 @@ fn is_any_shape_affordable(books: Books, memory: [u8], rows: Int, size: Int) -> 
   false
 }
 
-// Returns the lowest of some starts at which a request is affordable. If there's none, it returns a
-// higher start, with none below that either.
-pub fn first_affordable(books: Books, memory: [u8], request: Request, starts: Span) -> Int {
+// Skips the starts at which a request is too dear, and returns the next. That's affordable, unless
+// it's past the end of `starts`.
+pub fn skip_to_affordable(books: Books, memory: [u8], request: Request, starts: Span) -> Int {
   spec usage = books.ledger(memory).usage
 
   require memory.size >= books.end

@@ -37,7 +37,7 @@ test "a place is affordable just when a block there would add no more than the r
   }
 }
 
-test "first_affordable agrees with trying every start" {
+test "skip_to_affordable agrees with trying every start" {
   var rng = random.new(each(0..120))
   (books, memory) = scattered_books(edit rng)
   size = 1 + rng.below(books.cells.count >> rng.between(2, 8))
@@ -46,7 +46,7 @@ test "first_affordable agrees with trying every start" {
   expected = List
     .filled_by(starts.size(), i => starts.start + i)
     .first_where(start => is_affordable(books, memory, request, start))
-  found = first_affordable(books, memory, request, starts)
+  found = skip_to_affordable(books, memory, request, starts)
   expect if expected is some(start) { found == start } else { found >= starts.end }
 }
 

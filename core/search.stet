@@ -265,7 +265,7 @@ fn scan_around(books: Books, memory: [u8], probe: Probe, earlier: Shortfall?) ->
       memory,
       band,
       probe.size,
-      at => usable(books, memory, probe, at),
+      at => probe_banks(books, memory, probe, at),
       proof_only(rule_for(books, memory, probe)),
     ) {
       :fits_at(start) => return :fits_at(settle(books, memory, probe, start))
@@ -281,7 +281,7 @@ fn scan_around(books: Books, memory: [u8], probe: Probe, earlier: Shortfall?) ->
 }
 
 // Returns the banks that a probe may use in a band.
-fn usable(books: Books, memory: [u8], probe: Probe, band: Int) -> Banks {
+fn probe_banks(books: Books, memory: [u8], probe: Probe, band: Int) -> Banks {
   claim if books.is_valid(memory) and is_probe(books, probe) and 0 <= band < books.device.rows {
     books.ledger(memory).usage.allows_just(rule_for(books, memory, probe), result, band)
   }
@@ -335,7 +335,7 @@ fn settle(books: Books, memory: [u8], probe: Probe, start: Int) -> Int {
     memory,
     end,
     most,
-    at => usable(books, memory, probe, at),
+    at => probe_banks(books, memory, probe, at),
     proof_only(rule_for(books, memory, probe)),
   ) - probe.size
 }
