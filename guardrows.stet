@@ -9,7 +9,7 @@ pub module
 
 part rules, core/proofs/guardrows, core/proofs/resizing, core/proofs/statements
 
-import ./core/accounts as account_table { differ_in }
+import ./core/accounts { differ_in }
 import ./core/allowed
 import ./core/bands as band_table
 import ./core/blocks

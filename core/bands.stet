@@ -5,7 +5,7 @@
 part proofs/bands
 
 import ./device { Device }
-import ./layout { Layout, is_blank, only_changed, table_in, u32_at, u64_at }
+import ./layout { Layout, only_changed, table_in, u32_at, u64_at }
 import ./owners { are_near }
 import ./stripes { Banks }
 

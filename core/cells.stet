@@ -7,8 +7,8 @@
 part proofs/cells
 
 import ./device as mapping { Device, cell_bytes }
-import ./layout { Layout, is_blank, only_changed, table_in, u64_at }
-import ./stripes as bank_sets { Banks, Stripes, all_cells, has_cell_in }
+import ./layout { Layout, only_changed, table_in, u64_at }
+import ./stripes as bank_sets { Banks, Stripes, all_cells }
 
 // A word's used bits are followed by its start bits, so that one cache line has both.
 const entry_bytes = 16
@@ -273,11 +273,14 @@ fn Cells.mark_end(self, edit memory: [u8], block: Span) {
   claim is_end_marked(@map(old memory), @map(memory), block)
 
   if mark_after(block.start) < block.end {
-    memory.store_le64(@marks_at + block.start / mark_cells * 8, u64(block.end))
+    memory.store_le64(@mark_address(block.start), u64(block.end))
   }
 }
 
 fn mark_after(cell: Int) -> Int { cell / mark_cells * mark_cells + mark_cells }
+
+// Where the first mark after a cell has its block's end in the memory.
+fn Cells.mark_address(self, cell: Int) -> Int { @marks_at + cell / mark_cells * 8 }
 
 fn Cells.set_used(self, edit memory: [u8], word: Int, bits: u64) {
   proved require 0 <= word < @count / 64 and @end <= memory.size
@@ -325,6 +328,8 @@ pub fn Cells.block_at(self, memory: [u8], start: Int) -> Span? {
 
   if (@starts(memory, start >> 6) & bit_of(start)) == 0 { return none }
 
+  // A block that stops just before the mark hasn't written its end there. Only the mark's own cell
+  // shows that, so this also reads the word of 64 cells that starts at the mark.
   var after_start = (all_cells <<% (start & 63)) <<% 1
   mark = mark_after(start)
   for word in start >> 6..min(mark + 64, @count) >> 6 {
@@ -343,7 +348,7 @@ pub fn Cells.block_at(self, memory: [u8], start: Int) -> Span? {
   }
 
   if mark >= @count { return Span { start, end: @count } }
-  end = memory.load_le64(@marks_at + start / mark_cells * 8)
+  end = memory.load_le64(@mark_address(start))
   prove end == @map(memory).marked_end(start / mark_cells)
   prove @map(memory).reaches_mark(start) and @map(memory).knows_end(start)
   prove @map(memory).is_block(start, end) and @map(memory).is_used(end - 1)

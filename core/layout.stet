@@ -38,7 +38,3 @@ pub spec fn u64_at(table: [u8], at: Int) -> u64 {
 pub spec fn u32_at(table: [u8], at: Int) -> u32 {
   if 0 <= at and at + 4 <= table.size <= 1 << 48 { table.load_le32(at) } else { 0 }
 }
-
-pub spec fn is_blank(table: [u8]) -> Bool {
-  every byte in table { byte == 0 }
-}

@@ -5,7 +5,7 @@ part proofs/openings
 import ./bands { BandRange }
 import ./books as bookkeeping { Books, open_tree, openings_were_searched, ready_books_have_trees }
 import ./cells { Span }
-import ./device as mapping { Row, cell_bytes }
+import ./device { Row, cell_bytes }
 import ./layout { only_changed }
 import ./owners { Owner }
 import ./runs { Fit, note_for, reach_of_runs, scan_band }

@@ -5,7 +5,7 @@
 
 part proofs/owners
 
-import ./layout { u32_at }
+import ./layout { only_changed, u32_at }
 import ./proofs/counting
 
 pub const entry_bytes = 4
@@ -69,9 +69,9 @@ pub fn count_outside(bank: [u8], owner: Owner, from: Int, to: Int, distance: Siz
 
 pub fn hold(edit bank: [u8], row: Size, owner: Owner, distance: Size) {
   require row < bank.size / entry_bytes, owner != nobody
-  claim owner_of(bank, row) == owner and only_changed(old bank, bank, row)
+  claim owner_of(bank, row) == owner
+  claim only_changed(old bank, bank, row * entry_bytes, (row + 1) * entry_bytes)
   claim is_clear(old bank, row, owner, distance)
-  claim if is_separated(old bank, distance) { is_separated(bank, distance) }
 
   if not is_clear(bank, row, owner, distance) { panic("the search proposed an unsafe row") }
   bank.store_le32(row * entry_bytes, owner)
@@ -79,10 +79,8 @@ pub fn hold(edit bank: [u8], row: Size, owner: Owner, distance: Size) {
 
 pub fn release(edit bank: [u8], row: Size) {
   require row < bank.size / entry_bytes
-  claim owner_of(bank, row) == nobody and only_changed(old bank, bank, row)
-  claim every distance: Size {
-    if is_separated(old bank, distance) { is_separated(bank, distance) }
-  }
+  claim owner_of(bank, row) == nobody
+  claim only_changed(old bank, bank, row * entry_bytes, (row + 1) * entry_bytes)
 
   bank.store_le32(row * entry_bytes, nobody)
 }
@@ -92,24 +90,6 @@ pub spec fn are_near(a: Int, b: Int, distance: Int) -> Bool {
 }
 
 pub spec fn may_be_near(owner: Owner, other: Owner) -> Bool { other == nobody or other == owner }
-
-// Any two rows with different owners have at least `distance` rows between them.
-spec fn is_separated(bank: [u8], distance: Int) -> Bool {
-  every low in 0..bank.size / entry_bytes {
-    every high in low + 1..bank.size / entry_bytes {
-      owner_of(bank, low) == nobody
-        or owner_of(bank, high) == nobody
-        or owner_of(bank, low) == owner_of(bank, high)
-        or high - low - 1 >= distance
-    }
-  }
-}
-
-spec fn only_changed(before: [u8], after: [u8], row: Int) -> Bool {
-  after.size == before.size and every other in 0..before.size / entry_bytes {
-    other == row or owner_of(after, other) == owner_of(before, other)
-  }
-}
 
 pub spec fn is_near(bank: [u8], owner: Owner, row: Int, distance: Int) -> Bool {
   any other in 0..bank.size / entry_bytes {

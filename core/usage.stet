@@ -4,7 +4,7 @@
 part proofs/usage
 
 import ./cells { CellMap, Span, is_flipped, is_start_flipped }
-import ./device as mapping { Device }
+import ./device { Device }
 import ./layout { u32_at }
 import ./owners { Owner, are_near, entry_bytes, may_be_near, nobody }
 import ./proofs/counting

@@ -1,7 +1,6 @@
 // A tenant that uses its limit as a cache mustn't hold up the others, however large the limit is.
 // This times whole rounds of asking, freeing and asking again, on devices of 1 GiB and 8 GiB.
 
-import guardrows { Allocator }
 import random
 import ./timing { Tally, limited_heap, mib }
 
