@@ -1,8 +1,8 @@
 #!/bin/sh
 # A program that writes to a block proves this package's claims again, without the saved proofs in
-# proofs/found/. This checks that README.md's examples still can, with a plain `stet prove`, and that
-# a program with a list of allocators can be released. Run it from the project's top after changing
-# a claim or a proof. It takes a few minutes.
+# proofs/found/. This checks that README.md's examples still can, with a plain `stet prove`, and
+# print what it says, and that a program with a list of allocators can be released. Run it from the
+# project's top after changing a claim, a proof or an example. It takes a few minutes.
 set -e
 package=$PWD
 work=$(mktemp -d)
@@ -31,5 +31,10 @@ END
 stet prove
 stet release
 
-sed -n '/^```stet$/,/^```$/p' "$package/README.md" | grep -v '^```' > src/main.stet
+# Prints what README.md has in its fenced blocks of one language.
+fenced() { sed -n '/^```'"$1"'$/,/^```$/p' "$package/README.md" | grep -v '^```'; }
+
+fenced stet > src/main.stet
+stet run > "$work/printed"
+fenced text | diff - "$work/printed"
 stet prove
