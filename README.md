@@ -185,7 +185,7 @@ A refusal's time doesn't go by the size of the limit. A tenant that uses its lim
 
 ## Rare slow cases
 Three things make calls slower than the table shows:
-- **A long distance.** An `allocate` or `resize` that gains a row takes time in proportion to the square of the distance, if the tenant's territory is at least that many bands high. That's about 20 ms at a distance of 1000, or from 15 to 45 ms by the machine, and 1.3 ms at 256. Nearly all of it is the search for the row, so a lower territory is quicker: 0.4 ms for one of 8 MiB at 1000. Releasing a row there takes 0.3 ms. slow/distance_time.stet checks the time for a gain.
+- **A long distance.** An `allocate` or `resize` that gains a row takes time in proportion to the square of the distance, if the tenant's territory is at least that many bands high. That's about 20 ms at a distance of 1000, or from 15 to 50 ms by the machine, and 1.3 ms at 256. Nearly all of it is the search for the row, so a lower territory is quicker: 0.4 ms for one of 8 MiB at 1000. Releasing a row there takes 0.3 ms. slow/distance_time.stet checks the time for a gain.
 - **Large rows.** A search reads through one row from every bank. With 16 banks and 1 MiB rows, a small block takes about 30 µs.
 - **Many long gaps.** Free gaps of 32 or more rows in every bank are measured again by each search that they're too short for. On an 8 GiB device with a thousand gaps of 2 MiB, a larger block takes about 2 ms.
 
