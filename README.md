@@ -117,7 +117,7 @@ A row is given up with its last block, and so is any guard that only it needed. 
 If that new block would be refused, so is the resize, and for the same reason. The exception is a block that only its limit keeps from growing where it is, which gets `:over_limit` even if there's no room elsewhere.
 
 ## How much fits
-The figures from here on are for *the 1 GiB device*, which is `Device.striped(16, 8192, 8192, 256)`, with a distance of 2. Its bookkeeping takes 1.3%.
+Unless they say otherwise, the figures from here on are for *the 1 GiB device*, which is `Device.striped(16, 8192, 8192, 256)`, with a distance of 2. Its bookkeeping takes 1.3%.
 
 **Some sizes fill a tenant's rows poorly,** because they leave gaps that are too short for another block of that size. This is what one tenant gets if it asks for one size until there's no room. Each block is counted as rounded up to a multiple of 64.
 
@@ -149,7 +149,7 @@ So a larger size can give you more blocks. If you have many of one size, try it 
 - **An eviction is complete.** It returns the number of the tenant's blocks, and leaves all of their bytes 0 and nobody's. The tenant has no rows, and keeps its limit. Everyone else has the same blocks, with the same contents.
 - **No memory is asked of the host's heap** by `allocate`, `free`, `resize`, `account`, `set_limit` or `evict`. The system may still give the device its pages only when they're first written, so wiping or moving a block can raise the memory that the program uses.
 
-**The proofs only cover calls that return.** It isn't proved that a call never panics, or that it ends, or how long it takes. They also take it that memory changes only when this package or a block's tenant writes it. They don't cover a disturbed bit, whether in a guard row or in the bookkeeping.
+**The proofs only cover calls that return.** It isn't proved that a call never panics, or that it ends, or how long it takes. The proofs also take it that memory changes only when this package or a block's tenant writes it. They don't cover a disturbed bit, whether in a guard row or in the bookkeeping.
 
 **Some things are checked as a call runs,** and it would panic if one were false. Those are its indexes and arithmetic, that a band has a slot for another holding, and that an open row has room for a stripe. The search is proved to propose only free bytes in safe rows, and `allocate` checks both again.
 
