@@ -5,7 +5,7 @@
 import guardrows { Allocator }
 import io
 import random
-import ../test/timing { readme_device }
+import ../test/timing { best_of, readme_device }
 
 // The milliseconds that README.md gives for a distance of 1000.
 fn stated_time() -> F64 {
@@ -15,11 +15,11 @@ fn stated_time() -> F64 {
   before.words().last()?.to_float() else panic("README.md gives no time")
 }
 
-// The average milliseconds for a block that needs one more row.
-fn time_to_gain_a_row(edit heap: Allocator) -> F64 {
+// The average time for a block that needs one more row.
+fn time_to_gain_a_row(edit heap: Allocator, calls: Int) -> Duration {
   var total = 0s
   before = heap.account(0).row_bytes
-  for _ in 0..100 {
+  for _ in 0..calls {
     start = Clock.monotonic()
     offset = heap.allocate(0, 64)
     total += Clock.monotonic() - start
@@ -27,11 +27,11 @@ fn time_to_gain_a_row(edit heap: Allocator) -> F64 {
     heap.free(0, offset)
   }
 
-  total.float_seconds() * 1000.0 / 100.0
+  total / calls
 }
 
 fn check(edit heap: Allocator, stated: F64) {
-  time = time_to_gain_a_row(edit heap)
+  time = best_of(10, () => time_to_gain_a_row(edit heap, calls: 10)).float_seconds() * 1000.0
   Console.print("at {heap.distance}: {time.to_fixed(2)} ms, against {stated.to_fixed(2)} ms")
   if not (stated / 3.0 <= time <= stated * 3.0) { panic("README.md's time is wrong") }
 }
